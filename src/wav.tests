@@ -1,0 +1,59 @@
+fn section(name: Str, body: [u8]) -> List<u8> {
+  concat([name, u32(body.size).le_bytes(), body, List.filled(body.size % 2, u8(0))])
+}
+
+fn mono_format(tag: u16, bits: u16) -> List<u8> {
+  var body = List<u8>()
+  body.put_le16(tag)
+  body.put_le16(1)
+  body.put_le32(8000)
+  body.put_le32(1000 * u32(bits))
+  body.put_le16(bits / 8)
+  body.put_le16(bits)
+  body
+}
+
+fn file_of(format: [u8], samples: [u8]) -> List<u8> {
+  sections = [section("fmt ", format), section("LIST", "odd"), section("data", samples)]
+  section("RIFF", concat(["WAVE", sections[0], sections[1], sections[2]]))
+}
+
+test "what's written reads back bit for bit" (frames: List<(u32, u32)>) {
+  var samples = List<F32>()
+  for (left, right) in frames { samples.extend([F32.from_bits(left), F32.from_bits(right)]) }
+  sound = decode(encode(Audio { rate: 44_100, channels: 2, samples }))
+  expect sound.rate == 44_100 and sound.channels == 2
+  expect sound.samples.map(sample => sample.bits()) == samples.map(sample => sample.bits())
+}
+
+test "integers of every width have the same scale" {
+  expect decode(file_of(mono_format(1, 16), [0, 0x40, 0, 0x80])).samples == [0.5, -1.0]
+  expect decode(file_of(mono_format(1, 24), [0, 0, 0x40, 0, 0, 0x80])).samples == [0.5, -1.0]
+  expect decode(file_of(mono_format(1, 32), [0, 0, 0, 0xC0])).samples == [-0.5]
+}
+
+test "an extensible format is read by its subformat" {
+  var format = mono_format(0xFFFE, 16)
+  format.extend([22, 0, 16, 0, 4, 0, 0, 0, 1, 0])
+  format.grow_by(14, 0)
+  expect decode(file_of(format, [0, 0x40])).samples == [0.5]
+}
+
+test "a bad file says what's wrong with it" {
+  expect decode("") fails :not_wav
+  expect decode(file_of(mono_format(1, 8), [0])) fails :unsupported
+  expect decode(file_of([1, 0], [])) fails :bad_format
+  expect decode(file_of(mono_format(1, 16), [0, 0, 0])) fails :cut_short
+}
+
+test "a file that's cut off anywhere is refused" {
+  file = file_of(mono_format(1, 16), [1, 2, 3, 4])
+  expect decode(file[..each(12..file.size)]) fails :cut_short
+}
+
+test "a damaged file is refused, or has whole frames" (at: u8, byte: u8) {
+  var file = file_of(mono_format(1, 16), [1, 2, 3, 4])
+  file[Int(at) % file.size] = byte
+  sound = decode(file) catch Invalid(_) { return }
+  expect sound.frames() * sound.channels == sound.samples.size
+}
