@@ -1,0 +1,185 @@
+// Names the way in which a render differs from its reference. These rules of thumb only choose the
+// heading. Whether it differs, and where, is for `compare` alone to say.
+import ./compare { Mismatch, Render, Standard }
+
+// In the order that they're reported.
+pub table Symptom | title: Str {
+  crash           | "Crash"
+  hang            | "Hang"
+  bad_output      | "Unusable output"
+  invalid_samples | "NaN or infinite samples"
+  silence         | "Silence"
+  missing_tail    | "Missing tail"
+  wrong_latency   | "Wrong declared latency"
+  drift           | "Drift"
+  click           | "Click"
+  other           | "Other difference"
+}
+
+// What's wrong with one render. It has no mismatch if there was no sound to compare.
+pub data Problem { symptom: Symptom, mismatch: Mismatch? = none, detail: Text }
+
+const longest_click_ms = 5
+
+// A slip in time is looked for by matching a stretch of this many frames, up to this far away.
+const probe_frames = 256
+const largest_slip = 8192
+
+pub fn diagnose(reference: Render, trial: Render, standard: Standard) -> Problem? {
+  require reference.audio.channels == trial.audio.channels
+  spec first = compare.first_mismatch(reference, trial, standard)
+  claim (result is none) == (first is none)
+  claim if result is some(problem) { identical(problem.mismatch, first) }
+
+  mismatch = try compare.first_mismatch(reference, trial, standard)
+  (symptom, detail) = Pair { reference, trial, standard, first: mismatch.frame }.classify()
+  Problem { symptom, mismatch, detail }
+}
+
+// Two renders, and the first frame at which they differ.
+type Pair { reference: read Render, trial: read Render, standard: Standard, first: Int }
+
+fn Pair.classify(self) -> (Symptom, Text) {
+  survey = @survey()
+  if survey.has_invalid { return (:invalid_samples, "some samples aren't finite") }
+  if survey.trial_end == 0 { return (:silence, "nothing is heard") }
+  if survey.trial_end < survey.reference_end
+      and survey.trial_end <= survey.last
+      and @first >= min(survey.trial_end, @standard.tail_start) {
+    return (:missing_tail, "silent from sample {survey.trial_end}")
+  }
+
+  if @slip_at(survey.loudest) is some(slip) {
+    offset = "{slip.abs().with_noun("sample")} {if slip > 0 { "late" } else { "early" }}"
+    if @matches_with(slip) { return (:wrong_latency, offset) }
+    return (:drift, "{offset} by sample {survey.loudest}")
+  }
+
+  peak = "off by up to {(20.0 * survey.peak.log10()).to_fixed(1)} dBFS"
+  is_brief = survey.longest_run * 1000 <= longest_click_ms * @reference.audio.rate
+  is_sparse = survey.count * 4 <= @standard.tail_start
+  if is_brief and is_sparse { return (:click, peak) }
+  (if @error_keeps_growing() { :drift } else { :other }, peak)
+}
+
+data Survey {
+  has_invalid: Bool = false,
+  // Where each render falls silent for good.
+  reference_end: Int = 0,
+  trial_end: Int = 0,
+  // The rest describe the frames that differ.
+  count: Int = 0,
+  longest_run: Int = 0,
+  last: Int,
+  loudest: Int,     // the one at which the trial is loudest
+  peak: F64 = 0.0,  // the largest difference
+}
+
+fn Pair.survey(self) -> Survey {
+  var survey = Survey { last: @first, loudest: @first }, run = 0, loudest_level = 0.0
+  for frame in 0..@standard.frames {
+    var error = 0.0, level = 0.0
+    for channel in 0..@reference.audio.channels {
+      expected = @reference.heard(frame, channel)
+      actual = @trial.heard(frame, channel)
+      if not actual.is_finite() { return Survey { ..survey, has_invalid: true } }
+      if not @standard.allows(expected) { survey.reference_end = frame + 1 }
+      if not @standard.allows(actual) { survey.trial_end = frame + 1 }
+      error = max(error, (actual - expected).abs())
+      level = max(level, actual.abs())
+    }
+
+    if @standard.allows(error) {
+      run = 0
+      continue
+    }
+
+    run += 1
+    survey.count += 1
+    survey.last = frame
+    survey.longest_run = max(survey.longest_run, run)
+    survey.peak = max(survey.peak, error)
+    if level > loudest_level {
+      loudest_level = level
+      survey.loudest = frame
+    }
+  }
+
+  survey
+}
+
+// Returns how many frames late the trial is around `frame`, if that explains nearly all of the
+// difference there.
+fn Pair.slip_at(self, frame: Int) -> Int? {
+  from = frame - probe_frames / 2
+  to = from + probe_frames
+  var best: Int? = none
+  var least = min(@error_energy(from, to), energy(@trial, from, to)) / 10.0
+
+  // A steady tone matches once in every period, so the smallest slips are tried first.
+  for distance in 1..=largest_slip {
+    for slip in [distance, -distance] {
+      error = @error_energy(from, to, slip, give_up_at: least)
+      if error < least {
+        least = error
+        best = slip
+      }
+    }
+  }
+
+  best
+}
+
+// Whether the renders would match wherever they overlap, if the trial were `slip` frames earlier.
+fn Pair.matches_with(self, slip: Int) -> Bool {
+  for frame in max(slip, 0)..@standard.frames + min(slip, 0) {
+    for channel in 0..@reference.audio.channels {
+      if not @standard.allows(@error(frame, channel, slip)) { return false }
+    }
+  }
+
+  true
+}
+
+// Whether the error grows against the sound's own level, in each quarter of the time from the first
+// mismatch to the end of the input.
+fn Pair.error_keeps_growing(self) -> Bool {
+  quarter = (@standard.tail_start - @first) / 4
+  if quarter <= 0 { return false }
+  shares = List.filled_by(4, index => {
+    from = @first + index * quarter
+    to = from + quarter
+    @error_energy(from, to) / (energy(@reference, from, to) + energy(@trial, from, to))
+  })
+
+  shares[0] < shares[1] < shares[2] < shares[3] and shares[3] > 4.0 * shares[0]
+}
+
+fn Pair.error(self, frame: Int, channel: Int, slip: Int) -> F64 {
+  @trial.heard(frame, channel) - @reference.heard(frame - slip, channel)
+}
+
+fn Pair.error_energy(
+  self,
+  from: Int,
+  to: Int,
+  slip: Int = 0,
+  give_up_at: F64 = F64.infinity(),
+) -> F64 {
+  var total = 0.0
+  for frame in from..to {
+    for channel in 0..@reference.audio.channels { total += @error(frame, channel, slip).powi(2) }
+    if total >= give_up_at { break }
+  }
+
+  total
+}
+
+fn energy(render: Render, from: Int, to: Int) -> F64 {
+  var total = 0.0
+  for frame in from..to {
+    for channel in 0..render.audio.channels { total += render.heard(frame, channel).powi(2) }
+  }
+
+  total
+}

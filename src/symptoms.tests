@@ -1,0 +1,87 @@
+import random
+import ./audio { Audio }
+
+const standard = Standard { frames: 6000, tail_start: 4000, tolerance: 0.00001 }
+
+// Noise that's never close to zero, and is quieter in the tail.
+fn noise() -> List<F32> {
+  var rng = random.new(1)
+  List.filled_by(6000, frame => {
+    level = (0.1 + 0.4 * rng.float()) * if frame < 4000 { 1.0 } else { 0.1 }
+    F32(if rng.below(2) == 0 { level } else { -level })
+  })
+}
+
+fn mono(samples: [F32]) -> Render {
+  Render { audio: Audio { rate: 8000, channels: 1, samples }, latency: 0 }
+}
+
+// Diagnoses a trial that `damage` makes from the frame's number and the reference's sample.
+fn problem_with(damage: fn(Int, F32) -> F32) -> Problem {
+  sound = noise()
+  trial = List.filled_by(sound.size, frame => damage(frame, sound[frame]))
+  diagnose(mono(sound), mono(trial), standard) else panic("the damage wasn't noticed")
+}
+
+fn Problem.gist(self) -> (Symptom, Int?) { (@symptom, @mismatch?.frame) }
+
+expect diagnose(mono(noise()), mono(noise()), standard) is none
+
+test "a jump or a dropout of up to 5 ms is a click" {
+  jump = problem_with((frame, sample) => if frame == 777 { sample + 0.5 } else { sample })
+  expect jump.gist() == (:click, 777) and jump.detail == "off by up to -6.0 dBFS"
+  expect problem_with((frame, sample) => if 900 <= frame < 940 { 0.0 } else { sample }).gist()
+    == (:click, 900)
+  expect problem_with((frame, sample) => if 900 <= frame < 941 { 0.0 } else { sample }).gist()
+    == (:other, 900)
+}
+
+test "a glitch at the edge of every chunk is a click" {
+  expect problem_with((frame, sample) => if frame % 64 == 63 { 0.0 } else { sample }).gist()
+    == (:click, 63)
+}
+
+test "a sound that's cut off or fades too soon has a missing tail" {
+  end = each(3000, 4000, 5990)
+  expect problem_with((frame, sample) => if frame < end { sample } else { 0.0 }).gist()
+    == (:missing_tail, end)
+  faded = problem_with((frame, sample) => sample * (F32(4500 - frame) / 500.0).clamp(0.0, 1.0))
+  expect faded.gist() == (:missing_tail, 4001) and faded.detail == "silent from sample 4500"
+}
+
+test "an error that builds up is drift" {
+  expect problem_with((frame, sample) => sample + F32(frame) / 60_000.0).gist() == (:drift, 1)
+}
+
+test "a sound that slips further and further is drift" {
+  sound = noise()
+  expect problem_with((frame, _) => sound[frame - frame / 500]).gist() == (:drift, 500)
+}
+
+test "an undeclared delay is measured, but never excused" {
+  sound = noise()
+  late = problem_with((frame, _) => sound.get(frame - 64) else 0.0)
+  expect late.gist() == (:wrong_latency, 0) and late.detail == "64 samples late"
+  expect problem_with((frame, _) => sound.get(frame + 1) else 0.0).detail == "1 sample early"
+}
+
+test "NaN, silence and a change of level each have their own heading" {
+  expect problem_with((frame, sample) => if frame < 9 { sample } else { F32.nan() }).gist()
+    == (:invalid_samples, 9)
+  expect problem_with((_, _) => 0.0).gist() == (:silence, 0)
+  expect problem_with((_, sample) => sample * 0.9).gist() == (:other, 0)
+}
+
+test "any two sounds get the first mismatch that a plain search finds" (
+  a: List<i8>,
+  b: List<i8>,
+  latency: u8,
+) {
+  reference = mono(a.map(sample => F32(sample)))
+  trial = Render { ..mono(b.map(sample => F32(sample))), latency }
+  first = List
+    .filled_by(8, frame => frame)
+    .first_where(frame => (a.get(frame) else 0) != (b.get(frame + latency) else 0))
+  found = diagnose(reference, trial, Standard { frames: 8, tail_start: 6, tolerance: 0.0 })
+  expect found?.mismatch?.frame == first
+}
