@@ -1,0 +1,94 @@
+// The ways in which a host may feed an effect, and how to make one simpler.
+import json { Json }
+import ./audio { Frames }
+
+pub type ChunkSize = Int where 1 <= it <= 0xFFFF_FFFF
+
+// The host uses these sizes in turn, and then starts over.
+pub type Chunks = List<ChunkSize> where it.size > 0, "can't be empty"
+
+pub data Change { at: Frames, control: Text, value: F64 }
+
+pub data Setup is Json { chunks: Chunks, changes: List<Change> = [], reloads: List<Frames> = [] }
+
+pub table Condition | title: Str {
+  chunks            | "chunk size"
+  reloads           | "save and reload"
+  changes           | "control changes"
+}
+
+// Control changes are meant to alter the sound, so a setup's reference keeps them.
+pub fn Setup.reference(self, plain_chunk: ChunkSize) -> Setup {
+  Setup { chunks: [plain_chunk], changes: @changes }
+}
+
+pub fn Setup.is_reference(self, plain_chunk: ChunkSize) -> Bool {
+  @weight(:chunks, plain_chunk) == 0 and @reloads.is_empty()
+}
+
+// How far one condition is from the plainest playback, which has chunks of `plain_chunk` and
+// nothing else.
+fn Setup.weight(self, condition: Condition, plain_chunk: ChunkSize) -> Size {
+  match condition {
+    :chunks => if @chunks.size == 1 and @chunks[0] == plain_chunk { 0 } else { @chunks.size }
+    :reloads => @reloads.size
+    :changes => @changes.size
+  }
+}
+
+pub fn Setup.complexity(self, plain_chunk: ChunkSize) -> Int {
+  @weight(:chunks, plain_chunk) + @weight(:reloads, plain_chunk) + @weight(:changes, plain_chunk)
+}
+
+pub fn Setup.conditions(self, plain_chunk: ChunkSize) -> List<Condition> {
+  Condition.all.filter(condition => @weight(condition, plain_chunk) > 0)
+}
+
+// Identifies a setup in a Map, and breaks ties in a sort.
+pub fn Setup.key(self) -> Text { json.encode(self) }
+
+// A stretch of one of a setup's lists, to be left out.
+pub data Cut { condition: Condition, from: Size, to: Size } where from < to
+
+// Lists the cuts that are worth trying. For each condition that's the whole list, then its halves,
+// and so on down to single items. Control changes come last, since a cut there needs a new
+// reference.
+pub fn Setup.cuts(self, plain_chunk: ChunkSize) -> List<Cut> {
+  var cuts = List<Cut>()
+  for condition in Condition.all {
+    size = @weight(condition, plain_chunk)
+    var width = size
+    while width > 0 {
+      for from in 0..size by width {
+        cuts.push(Cut { condition, from, to: min(from + width, size) })
+      }
+
+      width = if width == 1 { 0 } else { width.ceil_div(2) }
+    }
+  }
+
+  cuts
+}
+
+pub fn Setup.without(self, cut: Cut, plain_chunk: ChunkSize) -> Setup {
+  require cut.to <= @weight(cut.condition, plain_chunk)
+  claim result.complexity(plain_chunk) < @complexity(plain_chunk)
+
+  match cut.condition {
+    :chunks => {
+      rest = cut.apply(@chunks)
+      Setup { ..self, chunks: if rest.is_empty() { [plain_chunk] } else { rest } }
+    }
+    :reloads => Setup { ..self, reloads: cut.apply(@reloads) }
+    :changes => Setup { ..self, changes: cut.apply(@changes) }
+  }
+}
+
+fn Cut.apply<T: Copy>(self, items: [T]) -> List<T> { items[..@from] + items[@to..] }
+
+pub fn Setup.describe(self) -> Text {
+  var parts: List<Text> = ["chunks of {@chunks.map(size => "{size}").join(", ")}"]
+  for change in @changes { parts.push("{change.control}={change.value} at {change.at}") }
+  for at in @reloads { parts.push("reload at {at}") }
+  parts.join("; ")
+}
