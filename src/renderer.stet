@@ -1,0 +1,159 @@
+// Launches the developer's renderer, and contains whatever goes wrong in it. README.md has the
+// protocol.
+import cli
+import exec { any_argument }
+import io
+import json { Json }
+import tasks
+import unix
+import ./audio { Channels, Frames, Rate }
+import ./compare { Render }
+import ./plans { Preset }
+import ./setups { Change, Chunks, Setup }
+import ./symptoms { Problem }
+import ./wav
+
+// What one render is asked to do.
+pub data Job is Json {
+  preset: Text,
+  controls: Map<Text, F64>,
+  chunks: Chunks,
+  changes: List<Change>,
+  reloads: List<Frames>,
+}
+
+pub fn Job.new(preset: Preset, setup: Setup) -> Job {
+  Setup { chunks, changes, reloads } = setup
+  Job { preset: preset.name, controls: preset.controls, chunks, changes, reloads }
+}
+
+// `failed` is the effect's fault. `cannot_run` isn't, and means that the run can't go on.
+pub port Renderer {
+  render(job: Job) within forever -> rendered(Render) | failed(Problem) | cannot_run(Text)
+}
+
+pub data Program {
+  name: cli.Setting,
+  timeout: Duration,
+  input: Path,
+  // The input's format, which every output has to have.
+  rate: Rate,
+  channels: Channels,
+}
+
+pub Program is Renderer {
+  fn render(self, job: Job) -> Renderer.render {
+    render = io.with_temp_folder(folder => @render_in(folder, job)) catch e {
+      if tasks.is_canceled() { return :canceled }
+      return match e {
+        Problem(problem) => :failed(problem)
+        NotStarted(cause) => :cannot_run("can't run {@name.text()}: {cause.reason}")
+        io.Error(cause) => :cannot_run("{cause}")
+      }
+    }
+
+    :rendered(render)
+  }
+}
+
+data NotStarted { reason: Text }
+
+fn Program.render_in(self, folder: Path, job: Job) -> Render {
+  job_file: Path = "{folder}/job.json"
+  output: Path = "{folder}/output.wav"
+  io.save(job_file, json.encode(job), durable: false)
+  program = @name.setting()
+  latency = run(
+    "{program} {any_argument(job_file)} {any_argument(@input)} {any_argument(output)}",
+    @timeout,
+  )
+
+  file = io.stat(output) else fail bad_output("it wrote no output file")
+  if file.kind is not :file or file.size > wav.max_file_bytes {
+    fail bad_output("its output {wav.Invalid.not_wav.message}")
+  }
+
+  sound = wav.decode(io.read(output)) catch wav.Invalid(e) {
+    fail bad_output("its output {e.message}")
+  }
+
+  if sound.rate != @rate or sound.channels != @channels {
+    fail bad_output(
+      "its output has {sound.channels.with_noun("channel")} at {sound.rate} Hz, unlike the input"
+    )
+  }
+
+  Render { audio: sound, latency }
+}
+
+// Runs the renderer to its end, and returns the latency that it declared.
+fn run(command: Command, timeout: Duration) -> Frames {
+  options = exec.Start {
+    group: :tree(0s),  // Whatever it starts ends with it.
+    // It may crash hundreds of times.
+    limits: [exec.ResourceLimit { resource: :core, soft: 0, hard: 0 }],
+  }
+
+  var scanner = LatencyScanner {}
+  ended = exec.run_streaming(
+    command,
+    options,
+    timeout: timeout,
+    on_output: chunk => scanner.add(chunk),
+  ) catch e {
+    e.result
+  }
+
+  match ended.status {
+    :exited(0) => scanner.finish()
+    :exited(code) => fail crash("exited with code {code}", ended.error)
+    :killed(signal) => fail crash("killed by {signal_name(signal)}", ended.error)
+    :timed_out => fail Problem { symptom: :hang, detail: "still running after {timeout}" }
+    :needs_terminal => fail Problem { symptom: :hang, detail: "waiting for the terminal" }
+    :not_runnable => fail NotStarted { reason: "it isn't a program" }
+    :failed(cause) => fail NotStarted { reason: "{cause}" }
+    :canceled => fail NotStarted { reason: "the run was interrupted" }
+    :too_large => panic("streamed output has no limit")
+  }
+}
+
+fn bad_output(detail: Str) -> Problem { Problem { symptom: :bad_output, detail } }
+
+// The last line of standard error usually says why.
+fn crash(how: Str, errors: [u8]) -> Problem {
+  text = errors.trim().utf8_lossy()
+  detail = if text.lines().last() is some(line) { "{how}: {line}" } else { "{how}" }
+  Problem { symptom: :crash, detail }
+}
+
+fn signal_name(number: Int) -> Text {
+  kind = unix.SignalKind.of_number(number) else return "signal {number}"
+  "SIG{kind.name.upper_ascii()}"
+}
+
+// Finds the last `latency=N` line in standard output. An effect may print any amount around it, so
+// only the start of each line is kept.
+type LatencyScanner { line: List<u8> = [], declared: Frames? = 0 }
+
+const kept_line_bytes = 64
+
+fn LatencyScanner.add(edit self, chunk: [u8]) {
+  for byte in chunk {
+    if byte == '\n' { @end_line() } else if @line.size < kept_line_bytes { @line.push(byte) }
+  }
+}
+
+fn LatencyScanner.end_line(edit self) {
+  if @line.strip_prefix("latency=") is some(digits) {
+    @declared = if @line.size < kept_line_bytes { parse_frames(digits) } else { none }
+  }
+
+  @line.clear()
+}
+
+fn LatencyScanner.finish(edit self) -> Frames {
+  @end_line()
+  @declared else fail bad_output("its latency isn't a number of samples")
+}
+
+fn parse_frames(digits: [u8]) -> Frames? { Frames.of(try digits.trim().to_int()) }

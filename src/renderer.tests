@@ -1,0 +1,55 @@
+// A fake child can't write a file, so test/containment.sh covers what's done with the output.
+import exec { FakeExec, FakeStreams, Script, Scripts }
+
+with Exec, Scripts = FakeExec.new(), Net = FakeStreams.new()
+
+fn play(script: Script) -> Frames {
+  Exec.register("effect", script)
+  run("effect", 10s)
+}
+
+test "the latency is found among whatever else is printed" {
+  expect play(Script {
+    steps: [:stdout("{"x".repeat(999)}\nlaten"), :sleep(1s), :stdout("cy=64\r\nbye\n")],
+  }) == 64
+
+  expect play(Script { steps: [:stdout("latency=1\nlatency=2")] }) == 2
+  expect play(Script {}) == 0
+}
+
+test "a latency that makes no sense is never taken as 0" {
+  latency = each("-1", "1.5", "", "4294967296", "{"0".repeat(70)}5")
+  expect play(Script { steps: [:stdout("latency={latency}\n")] }) fails Problem {
+    symptom: :bad_output,
+    ..,
+  }
+}
+
+test "a crash is reported with the renderer's last words" {
+  script = Script { code: 3, steps: [:stderr("loading\nbuffer too small\n")] }
+  expect play(script) fails Problem {
+    symptom: :crash,
+    detail: "exited with code 3: buffer too small",
+    ..,
+  }
+
+  expect play(Script { code: 1 }) fails Problem { detail: "exited with code 1", .. }
+}
+
+test "a hang is killed, even if it ignores signals" {
+  script = Script { steps: [:sleep(1h)], ignores_signals: true }
+  expect play(script) fails Problem { symptom: :hang, detail: "still running after 10s", .. }
+  expect Exec.signals.has(:kill)
+}
+
+test "a renderer that can't start isn't blamed on the effect" {
+  expect play(Script { runnable: false }) fails NotStarted { .. }
+}
+
+test "a job is written as README.md says" {
+  preset = Preset { name: "warm", controls: Map.of_pairs([("mix", 0.5)]) }
+  setup = Setup { chunks: [64], changes: [Change { at: 9, control: "mix", value: 0.25 }] }
+  expect json.encode(Job(preset, setup))
+    == `{"preset":"warm","controls":{"mix":0.5},"chunks":[64],`
+      + `"changes":[{"at":9,"control":"mix","value":0.25}],"reloads":[]}`
+}
