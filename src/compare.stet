@@ -1,8 +1,9 @@
 // Lines a render up with its reference, and finds the first sample at which they differ.
+import bytes { Bytes }
 import ./audio { Audio, Frames }
 
 // What came out of the effect, and the delay that it declared.
-pub data Render { audio: Audio, latency: Frames }
+pub data Render is Bytes { audio: Audio, latency: Frames }
 
 // What all the comparisons of a run have in common.
 pub data Standard {

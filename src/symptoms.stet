@@ -36,6 +36,26 @@ pub fn diagnose(reference: Render, trial: Render, standard: Standard) -> Problem
   Problem { symptom, mismatch, detail }
 }
 
+// Nothing can be judged against a render that stops early, or has samples that aren't numbers.
+pub fn unfit_as_reference(render: Render, standard: Standard) -> Problem? {
+  needed = standard.frames + render.latency
+  if render.audio.frames() < needed {
+    detail = "a reference needs {needed} samples, and it wrote {render.audio.frames()}"
+    return Problem { symptom: :bad_output, detail }
+  }
+
+  for frame in 0..standard.frames {
+    for channel in 0..render.audio.channels {
+      if not render.heard(frame, channel).is_finite() {
+        detail = "sample {frame} of channel {channel + 1} isn't finite"
+        return Problem { symptom: :invalid_samples, detail }
+      }
+    }
+  }
+
+  none
+}
+
 // Two renders, and the first frame at which they differ.
 type Pair { reference: read Render, trial: read Render, standard: Standard, first: Int }
 

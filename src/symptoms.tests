@@ -85,3 +85,13 @@ test "any two sounds get the first mismatch that a plain search finds" (
   found = diagnose(reference, trial, Standard { frames: 8, tail_start: 6, tolerance: 0.0 })
   expect found?.mismatch?.frame == first
 }
+
+test "a reference has to be finite, and to last until its delay has passed" {
+  var sound = noise()
+  expect unfit_as_reference(mono(sound), standard) is none
+  expect unfit_as_reference(Render { ..mono(sound), latency: 1 }, standard)?.detail
+    == "a reference needs 6001 samples, and it wrote 6000"
+  sound[5999] = F32.infinity()
+  expect unfit_as_reference(mono(sound), standard)?.detail
+    == "sample 5999 of channel 1 isn't finite"
+}

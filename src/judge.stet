@@ -1,0 +1,92 @@
+// Renders one of a preset's setups, and compares it with its reference. Any number of tasks may ask
+// at once.
+import bytes
+import codec
+import cores
+import io
+import semaphore
+import sha256
+import ./compare { Render }
+import ./ledger { Known, Outcome }
+import ./plans { Plan, Preset }
+import ./renderer { Job, Renderer }
+import ./setups { Setup }
+import ./symptoms { Problem }
+
+// A slot is held from the start of a render to the end of its comparison, so the slots limit memory
+// as well as processes. A task never waits for a reference while it holds one.
+pub shared port Slots = semaphore.Semaphore
+
+pub data CannotRun { message: Text }
+
+pub data Judge {
+  plan: read Plan,
+  preset: read Preset,
+  shelf: Path,  // References are kept on disk, since narrowing may need a great many.
+}
+
+pub fn Judge.outcome(self, setup: Setup) -> Outcome {
+  if setup.is_reference(@plan.plain_chunk) { return @reference_outcome(setup) }
+  ledger.once(setup, () => @check_trial(setup))
+}
+
+fn Judge.reference_outcome(self, reference: Setup) -> Outcome {
+  ledger.once(reference, () => in_slot(() => @render_reference(reference)))
+}
+
+fn Judge.check_trial(self, setup: Setup) -> Outcome {
+  // A trial is only rendered once the reference with its own control changes has proved sound.
+  claim before Judge.render_trial(_, tried, against) {
+    identical(against.changes, tried.changes)
+      and against.is_reference(@plan.plain_chunk)
+      and Judge.reference_outcome(_, against) returned :matched
+  }
+
+  reference = setup.reference(@plan.plain_chunk)
+  if @reference_outcome(reference) is not :matched { return :canceled }
+  in_slot(() => @render_trial(setup, reference))
+}
+
+fn in_slot<E>(work: fn() -> Outcome fails E) -> Outcome {
+  semaphore.with_permit(Slots, () => if Known.disagreement() is none { work() } else { :canceled })
+}
+
+fn Judge.render_reference(self, setup: Setup) -> Outcome {
+  standard = @plan.standard
+  first = @render_in_full(setup) catch Problem(problem) { return :failed(problem) }
+  second = @render_in_full(setup) catch Problem(problem) { return :failed(problem) }
+  if compare.first_mismatch(first, second, standard) is some(mismatch) {
+    return :disagreed(mismatch)
+  }
+
+  io.save(@shelved(setup), bytes.encode(first), durable: false)
+  :matched
+}
+
+fn Judge.render_trial(self, setup: Setup, against: Setup) -> Outcome {
+  standard = @plan.standard
+  trial = @render(setup) catch Problem(problem) { return :failed(problem) }
+  reference = bytes.try_decode<Render>(io.read(@shelved(against)))
+    else fail CannotRun { message: "a reference's temporary file was damaged" }
+  problem = cores.compute(() => symptoms.diagnose(reference, trial, standard)) else fail NoAnswer {}
+  if problem is some(found) { :failed(found) } else { :matched }
+}
+
+fn Judge.render_in_full(self, setup: Setup) -> Render {
+  render = @render(setup)
+  if symptoms.unfit_as_reference(render, @plan.standard) is some(problem) { fail problem }
+  render
+}
+
+fn Judge.render(self, setup: Setup) -> Render {
+  match take Renderer.render(Job(@preset, setup)) {
+    :rendered(render) => render
+    :failed(problem) => fail problem
+    :cannot_run(message) => fail CannotRun { message }
+    :timed_out | :canceled | :malformed => fail NoAnswer {}
+  }
+}
+
+fn Judge.shelved(self, reference: Setup) -> Path {
+  "{@shelf}/{codec.hex(sha256.sha256(reference.key()))}"
+}

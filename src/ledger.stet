@@ -1,0 +1,53 @@
+// What's known about one preset so far. Its tasks share this, so that no setup is rendered twice.
+import tasks
+import ./compare { Mismatch }
+import ./setups { Setup }
+import ./symptoms { Problem }
+
+pub type Outcome =
+  | matched  // For a reference, this means that its two renders agree.
+  | failed(Problem)
+  | disagreed(Mismatch)  // Only a reference ends this way.
+  | canceled             // Its reference failed, or the preset is unrepeatable.
+
+pub data Disagreement { setup: Setup, mismatch: Mismatch }
+
+pub type Ledger {
+  begun: Set<Text> = Set(),
+  outcomes: Map<Text, Outcome> = Map(),
+  first_disagreement: Disagreement? = none,
+}
+  claim if @first_disagreement is none {
+    every _, outcome in @outcomes { outcome is not :disagreed(_) }
+  }
+
+pub shared port Known = Ledger { begin, record, outcome, disagreement }
+
+const recorded = tasks.Notify.new()
+
+pub fn Ledger.new() -> Ledger { Ledger {} }
+
+// Returns true if the caller is the first to ask, and so has to do the work.
+fn Ledger.begin(edit self, key: Str) -> Bool { @begun.add(key) }
+
+fn Ledger.record(edit self, setup: Setup, outcome: Outcome) {
+  if outcome is :disagreed(mismatch) and @first_disagreement is none {
+    @first_disagreement = Disagreement { setup, mismatch }
+  }
+
+  key = setup.key()
+  @outcomes[key] = outcome
+  recorded.derive_from_text(key).wake_all()
+}
+
+fn Ledger.outcome(self, key: Str) -> Outcome? { @outcomes.get(key) }
+
+pub fn Ledger.disagreement(self) -> Disagreement? { @first_disagreement }
+
+// Returns a setup's outcome. The first task to ask calls `work` for it, and the rest wait for that.
+pub fn once<E>(setup: Setup, work: fn() -> Outcome fails E) -> Outcome {
+  key = setup.key()
+  if Known.begin(key) { Known.record(setup, work()) }
+  _ = recorded.derive_from_text(key).wait_until(() => Known.outcome(key) is not none)
+  Known.outcome(key) else fail NoAnswer {}
+}
