@@ -1,0 +1,91 @@
+// Works through a plan. Each setup has a task of its own, which goes straight on to narrow a
+// failure while the others are still rendering.
+import io
+import semaphore
+import tasks
+import ./judge { Judge, Slots }
+import ./ledger { Disagreement, Known, Ledger }
+import ./narrow { Finding }
+import ./plans { Plan }
+import ./setups { Setup }
+
+pub data PresetResult { name: Text, verdict: Verdict }
+
+pub type Verdict = unrepeatable(Disagreement) | judged(Tally)
+
+// Each planned setup is counted once. The failures end with those that only narrowing came across.
+pub data Tally { matched: Size = 0, canceled: List<Setup> = [], failures: List<Failure> = [] }
+
+pub data Failure { found: Finding, simplest: Finding }
+
+// Returns the results in the plan's order, with at most `jobs` renders running at once.
+pub fn run(plan: Plan, jobs: Size) -> List<PresetResult> {
+  with Slots = semaphore.Semaphore.new(jobs) {
+    // More presets at once would be no faster, and each keeps its references until it ends.
+    tasks.map(plan.presets, max_tasks: jobs, preset => io.with_temp_folder(shelf => {
+      with Known = Ledger.new() {
+        PresetResult { name: preset.name, verdict: check_preset(Judge { plan, preset, shelf }) }
+      }
+    }))
+  }
+}
+
+// `strays` has the first finding of each symptom that narrowing met on its way.
+type Checked = matched | canceled(Setup) | failed(Failure, strays: List<Finding>)
+
+fn check_preset(referee: Judge) -> Verdict {
+  var tally = Tally {}, strays = Deque<Finding>()
+  for checked in tasks.map(referee.plan.setups, setup => check_setup(referee, setup)) {
+    tally.add(checked, edit strays)
+  }
+
+  // A simpler render may show a symptom that no planned one did.
+  while strays.pop_front() is some(stray) {
+    if not tally.failures.any(failure => failure.found.problem.symptom == stray.problem.symptom) {
+      tally.add(check_setup(referee, stray.setup), edit strays)
+    }
+  }
+
+  // This has to come last, since narrowing renders references too.
+  if Known.disagreement() is some(disagreement) {
+    :unrepeatable(disagreement)
+  } else {
+    :judged(tally)
+  }
+}
+
+fn Tally.add(edit self, checked: Checked, edit strays: Deque<Finding>) {
+  match checked {
+    :matched => @matched += 1
+    :canceled(setup) => @canceled.push(setup)
+    :failed(failure, met) => {
+      @failures.push(failure)
+      for stray in met { strays.push_back(stray) }
+    }
+  }
+}
+
+fn check_setup(referee: Judge, setup: Setup) -> Checked {
+  match referee.outcome(setup) {
+    :matched => :matched
+    :canceled | :disagreed(_) => :canceled(setup)
+    :failed(problem) => isolate(referee, Finding { setup, problem })
+  }
+}
+
+fn isolate(referee: Judge, found: Finding) -> Checked {
+  var strays = List<Finding>()
+  plain_chunk = referee.plan.plain_chunk
+  simplest = narrow.simplest(found, plain_chunk, setup => {
+    for rendered in [setup.reference(plain_chunk), setup] {
+      :failed(problem) = referee.outcome(rendered) else continue
+      if not strays.any(stray => stray.problem.symptom == problem.symptom) {
+        strays.push(Finding { setup: rendered, problem })
+      }
+    }
+
+    if referee.outcome(setup) is :failed(problem) { problem } else { none }
+  })
+
+  :failed(Failure { found, simplest }, strays)
+}
