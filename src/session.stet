@@ -6,10 +6,10 @@ import tasks
 import ./judge { Judge, Slots }
 import ./ledger { Disagreement, Known, Ledger }
 import ./narrow { Finding }
-import ./plans { Plan }
+import ./plans { Plan, Preset }
 import ./setups { Setup }
 
-pub data PresetResult { name: Text, verdict: Verdict }
+pub data PresetResult { preset: Preset, verdict: Verdict }
 
 pub type Verdict = unrepeatable(Disagreement) | judged(Tally)
 
@@ -24,7 +24,7 @@ pub fn run(plan: Plan, jobs: Size) -> List<PresetResult> {
     // More presets at once would be no faster, and each keeps its references until it ends.
     tasks.map(plan.presets, max_tasks: jobs, preset => io.with_temp_folder(shelf => {
       with Known = Ledger.new() {
-        PresetResult { name: preset.name, verdict: check_preset(Judge { plan, preset, shelf }) }
+        PresetResult { preset, verdict: check_preset(Judge { plan, preset, shelf }) }
       }
     }))
   }

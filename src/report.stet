@@ -1,0 +1,117 @@
+// Turns a run's results into what the developer reads.
+import printf
+import ./compare { Mismatch }
+import ./groups { Group }
+import ./plans { Preset }
+import ./session { PresetResult, Tally }
+import ./setups { ChunkSize }
+import ./symptoms { Problem, Symptom }
+
+pub data Bug { preset: Preset, group: Group }
+
+// The bugs are in order of symptom, and are numbered from 1.
+pub type Report {
+  pub readonly bugs: List<Bug>,
+  results: List<PresetResult>,
+  plain_chunk: ChunkSize,
+}
+
+pub fn Report.new(take results: List<PresetResult>, plain_chunk: ChunkSize) -> Report {
+  var bugs = List<Bug>()
+  for checked in results {
+    :judged(tally) = checked.verdict else continue
+    for group in groups.gather(tally.failures, plain_chunk) {
+      bugs.push(Bug { preset: checked.preset, group })
+    }
+  }
+
+  bugs.sort_by(bug => Int(bug.symptom()))
+  Report { bugs, results, plain_chunk }
+}
+
+fn Bug.symptom(self) -> Symptom { @group.simplest.problem.symptom }
+
+pub fn Report.is_clean(self) -> Bool {
+  @results.all(checked => checked.verdict is :judged(tally) and tally.failures.is_empty())
+}
+
+pub fn Report.text(self) -> Text {
+  var lines = List<Text>()
+  for index, bug in @bugs {
+    if index == 0 or @bugs[index - 1].symptom() != bug.symptom() { lines.push(bug.symptom().title) }
+    lines.append(bug.lines(index + 1))
+    lines.push("")
+  }
+
+  lines.push("Presets")
+  for checked in @results { lines.append(summary(checked, @plain_chunk)) }
+
+  // A line may quote the plan, or the renderer's last words.
+  lines.map(line => printf.replace_control_chars(line) + "\n").join("")
+}
+
+fn Bug.lines(self, number: Int) -> List<Text> {
+  Group { causes, simplest, members } = @group
+  cause: Text = if causes.is_empty() {
+    "even in plain playback"
+  } else {
+    "caused by {causes.map(condition => condition.title).join(" + ")}"
+  }
+
+  var lines: List<Text> = [
+    "  #{number} {@preset.name}, {cause}",
+    "    simplest: {simplest.setup.describe()}",
+    "      {describe_problem(simplest.problem)}",
+  ]
+  for member in members {
+    if member.setup == simplest.setup { continue }
+    brief = if member.problem.mismatch is some(mismatch) {
+      position(mismatch)
+    } else {
+      member.problem.detail
+    }
+
+    lines.push("    also: {member.setup.describe()} ({brief})")
+  }
+
+  lines
+}
+
+fn summary(checked: PresetResult, plain_chunk: ChunkSize) -> List<Text> {
+  name = checked.preset.name
+  match checked.verdict {
+    :unrepeatable(found) => [
+      "  {name}: unrepeatable, so not judged",
+      "    two renders disagree with {found.setup.describe()}",
+      "      {describe_mismatch(found.mismatch)}",
+    ]
+    :judged(tally) => tally_lines(name, tally, plain_chunk)
+  }
+}
+
+fn tally_lines(name: Str, tally: Tally, plain_chunk: ChunkSize) -> List<Text> {
+  var by_reference = Map<Text, Int>()
+  for setup in tally.canceled {
+    by_reference.increment(setup.reference(plain_chunk).describe())
+  }
+
+  var lines: List<Text> = ["  {name}: {tally.matched} matched, {tally.failures.size} failed"]
+  for reference, count in by_reference {
+    lines.push("    {count} canceled, since this reference failed: {reference}")
+  }
+
+  lines
+}
+
+fn describe_problem(problem: Problem) -> Text {
+  mismatch = problem.mismatch else return problem.detail
+  "{describe_mismatch(mismatch)}; {problem.detail}"
+}
+
+fn describe_mismatch(mismatch: Mismatch) -> Text {
+  "first differs at {position(mismatch)}: {F32(mismatch.actual)} instead of {F32(mismatch.expected)}"
+}
+
+fn position(mismatch: Mismatch) -> Text {
+  "sample {mismatch.frame}, channel {mismatch.channel + 1}"
+}

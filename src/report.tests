@@ -1,0 +1,86 @@
+import ./ledger { Disagreement }
+import ./narrow { Finding }
+import ./session { Failure, Verdict }
+import ./setups { Change, Setup }
+
+fn mismatch_at(frame: Int) -> Mismatch {
+  Mismatch { frame, channel: 1, expected: 0.25, actual: 0.5 }
+}
+
+fn click(setup: Setup, frame: Int) -> Finding {
+  Finding {
+    setup,
+    problem: Problem { symptom: :click, mismatch: mismatch_at(frame), detail: "loud" },
+  }
+}
+
+fn result_of(name: Str, verdict: Verdict) -> PresetResult {
+  PresetResult { preset: Preset { name }, verdict }
+}
+
+fn unrepeatable() -> PresetResult {
+  result_of("tape", :unrepeatable(Disagreement {
+    setup: Setup { chunks: [8] },
+    mismatch: mismatch_at(4),
+  }))
+}
+
+fn clicking() -> PresetResult {
+  reloaded = click(Setup { chunks: [8], reloads: [30] }, 30)
+  uneven = click(Setup { chunks: [5, 2] }, 7)
+  failures: List<Failure> = [
+    Failure { found: uneven, simplest: uneven },
+    Failure { found: reloaded, simplest: reloaded },
+    Failure {
+      found: click(Setup { chunks: [9, 3], reloads: [30] }, 12),
+      simplest: click(Setup { chunks: [3] }, 3),
+    },
+  ]
+  result_of("warm", :judged(Tally { matched: 2, failures }))
+}
+
+fn crashing() -> PresetResult {
+  muted = Setup { chunks: [8], changes: [Change { at: 40, control: "gain", value: 0.0 }] }
+  crash = Finding { setup: muted, problem: Problem { symptom: :crash, detail: "boom\r" } }
+  canceled: List<Setup> = [Setup { ..muted, chunks: [1] }, Setup { ..muted, reloads: [5] }]
+  result_of("hall", :judged(Tally {
+    matched: 3,
+    canceled,
+    failures: [Failure { found: crash, simplest: crash }],
+  }))
+}
+
+test "failures are grouped by symptom and then by cause, each with its simplest setup" {
+  expect Report([clicking(), crashing(), unrepeatable()], 8).text() == """
+    Crash
+      #1 hall, caused by control changes
+        simplest: chunks of 8; gain=0 at 40
+          boom�
+
+    Click
+      #2 warm, caused by chunk size
+        simplest: chunks of 3
+          first differs at sample 3, channel 2: 0.5 instead of 0.25; loud
+        also: chunks of 5, 2 (sample 7, channel 2)
+        also: chunks of 9, 3; reload at 30 (sample 12, channel 2)
+
+      #3 warm, caused by save and reload
+        simplest: chunks of 8; reload at 30
+          first differs at sample 30, channel 2: 0.5 instead of 0.25; loud
+
+    Presets
+      warm: 2 matched, 3 failed
+      hall: 3 matched, 1 failed
+        2 canceled, since this reference failed: chunks of 8; gain=0 at 40
+      tape: unrepeatable, so not judged
+        two renders disagree with chunks of 8
+          first differs at sample 4, channel 2: 0.5 instead of 0.25
+
+    """
+}
+
+test "a run is clean only if every preset was judged, and none failed" {
+  clean = result_of("clean", :judged(Tally { matched: 1 }))
+  expect Report([clean], 8).is_clean()
+  expect not Report([clean, each(clicking(), crashing(), unrepeatable())], 8).is_clean()
+}
