@@ -9,3 +9,9 @@ pub type Channels = Int where 1 <= it <= 0xFFFF
 pub data Audio { rate: Rate, channels: Channels, samples: List<F32> }
 
 pub fn Audio.frames(self) -> Size { @samples.size / @channels }
+
+// Adds silence at the end, in which an effect's tail can ring out.
+pub fn Audio.padded_to(take self, frames: Frames) -> Audio {
+  @samples.grow_to(frames * @channels, 0.0)
+  self
+}

@@ -3,6 +3,7 @@ import json { Json }
 import ./audio { Audio, Frames }
 import ./compare { Standard }
 import ./setups { Change, Chunks, ChunkSize, Setup }
+import ./wav
 
 pub type Name = Text where not it.is_blank(), "can't be blank"
 pub type Presets = List<Preset> where it.size > 0, "can't be empty"
@@ -32,8 +33,11 @@ pub data Invalid { message: Text }
 
 pub fn parse(text: [u8], input: Audio) -> Plan {
   file = json.decode_strict<PlanFile>(text) catch e { fail Invalid { message: "{e}" } }
-  frames = Frames.of(input.frames() + (file.tail else input.rate))
-    else fail Invalid { message: "the input and its tail are too long for a WAV file" }
+  frames = input.frames() + (file.tail else input.rate)
+  if frames > wav.max_samples / input.channels {
+    fail Invalid { message: "the input and its tail are too long for a WAV file" }
+  }
+
   if frames == 0 {
     fail Invalid { message: "the input and its tail are both empty" }
   }

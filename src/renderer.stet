@@ -2,6 +2,7 @@
 // protocol.
 import cli
 import exec { any_argument }
+import file_changes
 import io
 import json { Json }
 import tasks
@@ -9,6 +10,7 @@ import unix
 import ./audio { Channels, Frames, Rate }
 import ./compare { Render }
 import ./plans { Preset }
+import ./run_folder { RunFolder }
 import ./setups { Change, Chunks, Setup }
 import ./symptoms { Problem }
 import ./wav
@@ -35,7 +37,7 @@ pub port Renderer {
 pub data Program {
   name: cli.Setting,
   timeout: Duration,
-  input: Path,
+  folder: RunFolder,
   // The input's format, which every output has to have.
   rate: Rate,
   channels: Channels,
@@ -43,7 +45,9 @@ pub data Program {
 
 pub Program is Renderer {
   fn render(self, job: Job) -> Renderer.render {
-    render = io.with_temp_folder(folder => @render_in(folder, job)) catch e {
+    render = file_changes.with_temp_folder_in(@folder.path, (name, _) => {
+      @render_in("{@folder.path}/{name}", job)
+    }) catch e {
       if tasks.is_canceled() { return :canceled }
       return match e {
         Problem(problem) => :failed(problem)
@@ -64,7 +68,7 @@ fn Program.render_in(self, folder: Path, job: Job) -> Render {
   io.save(job_file, json.encode(job), durable: false)
   program = @name.setting()
   latency = run(
-    "{program} {any_argument(job_file)} {any_argument(@input)} {any_argument(output)}",
+    "{program} {any_argument(job_file)} {any_argument(@folder.input())} {any_argument(output)}",
     @timeout,
   )
 

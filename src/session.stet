@@ -1,6 +1,6 @@
 // Works through a plan. Each setup has a task of its own, which goes straight on to narrow a
 // failure while the others are still rendering.
-import io
+import file_changes
 import semaphore
 import tasks
 import ./judge { Judge, Slots }
@@ -19,14 +19,17 @@ pub data Tally { matched: Size = 0, canceled: List<Setup> = [], failures: List<F
 pub data Failure { found: Finding, simplest: Finding }
 
 // Returns the results in the plan's order, with at most `jobs` renders running at once.
-pub fn run(plan: Plan, jobs: Size) -> List<PresetResult> {
+pub fn run(plan: Plan, jobs: Size, scratch: Path) -> List<PresetResult> {
   with Slots = semaphore.Semaphore.new(jobs) {
     // More presets at once would be no faster, and each keeps its references until it ends.
-    tasks.map(plan.presets, max_tasks: jobs, preset => io.with_temp_folder(shelf => {
-      with Known = Ledger.new() {
-        PresetResult { preset, verdict: check_preset(Judge { plan, preset, shelf }) }
-      }
-    }))
+    tasks.map(plan.presets, max_tasks: jobs, preset => {
+      verdict = file_changes.with_temp_folder_in(scratch, (name, _) => {
+        referee = Judge { plan, preset, shelf: "{scratch}/{name}" }
+        with Known = Ledger.new() { check_preset(referee) }
+      })
+
+      PresetResult { preset, verdict }
+    })
   }
 }
 

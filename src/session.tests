@@ -1,10 +1,10 @@
-import system { FakeDisk, FakeEnv, FakeLog }
+import io
+import system { FakeDisk, FakeLog }
 import unix { FakeProcess }
 import ./fake_effect { Activity, FakeEffect, Renders, plan_for }
 import ./renderer { Job, Renderer }
 
 with Fs, Disk, FileInfo, FileControl = disk(),
-  Env = FakeEnv { vars: Map(), arguments: [] },
   Log = FakeLog.new(),
   Process = FakeProcess.new(),
   Renders = Activity.new(),
@@ -12,11 +12,11 @@ with Fs, Disk, FileInfo, FileControl = disk(),
 
 fn disk() -> FakeDisk {
   var fake = FakeDisk.new()
-  fake.files["/tmp/other"] = []
+  fake.files["work/other"] = []
   fake
 }
 
-fn verdict_of(preset: Str) -> Verdict { run(plan_for([preset]), 3)[0].verdict }
+fn verdict_of(preset: Str) -> Verdict { run(plan_for([preset]), 3, "work")[0].verdict }
 
 fn tally_of(preset: Str) -> Tally {
   :judged(tally) = verdict_of(preset) else panic("the preset wasn't judged")
@@ -34,7 +34,7 @@ fn Tally.causes(self) -> List<Text> {
 
 test "a sound effect matches everywhere, and leaves no files" {
   expect tally_of("clean") == Tally { matched: 18 }
-  expect io.list_names("/tmp") == ["other"]
+  expect io.list_names("work") == ["other"]
 }
 
 test "each bug is narrowed to its cause" {
@@ -61,7 +61,7 @@ test "references that disagree during narrowing withdraw the preset's failures" 
 }
 
 test "an unrepeatable preset doesn't affect the others" {
-  results = simulate(only: [], () => run(plan_for(["noisy clicks", "clean"]), 2))
+  results = simulate(only: [], () => run(plan_for(["noisy clicks", "clean"]), 2, "work"))
   expect results[0].verdict is :unrepeatable(_)
   expect results[1].verdict == :judged(Tally { matched: 18 })
 }
@@ -77,24 +77,27 @@ test "searches that meet share their renders" {
 
 test "the results are those of one render at a time, in whatever order the renders finish" {
   plan = plan_for(["crashes clicks forgets", "zips hides hangs"])
-  results = simulate(only: [], () => run(plan, 4))
+  results = simulate(only: [], () => run(plan, 4, "work"))
   expect Renders.most_at_once() <= 4
   for index, preset in plan.presets {
     :judged(tally) = results[index].verdict else panic("the preset wasn't judged")
     expect tally.failures.all(failure => Renders.jobs().has(Job(preset, failure.simplest.setup)))
   }
 
-  expect results == run(plan, 1)
+  expect results == run(plan, 1, "work")
 }
 
 test "trouble with the machine may stop the run, but never changes a verdict" {
   plan = plan_for(["crashes clicks"])
-  expected = run(plan, 1)
-  results = simulate(() => run(plan, 3)) catch _ { return }
+  expected = run(plan, 1, "work")
+  results = simulate(() => run(plan, 3, "work")) catch _ { return }
   expect results == expected
 }
 
 test "a renderer that can't be started stops the run" {
-  expect run(plan_for(["vanishes", "clean"]), 3) fails judge.CannotRun { message: "it's gone" }
-  expect io.list_names("/tmp") == ["other"]
+  expect run(plan_for(["vanishes", "clean"]), 3, "work") fails judge.CannotRun {
+    message: "it's gone",
+  }
+
+  expect io.list_names("work") == ["other"]
 }

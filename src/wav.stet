@@ -82,6 +82,9 @@ fn decode_sample(bytes: [u8], encoding: Encoding) -> F32 {
   if encoding is :float32 { F32.from_bits(word) } else { F32(i32.wrap(word)) / 2147483648.0 }
 }
 
+// The most that `encode` can write, counting every channel.
+pub const max_samples = (max_file_bytes - 44) / 4
+
 // Writes 32-bit floats, so that nothing is rounded.
 pub fn encode(sound: Audio) -> List<u8> {
   data_bytes = sound.samples.size * 4

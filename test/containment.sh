@@ -1,0 +1,68 @@
+#!/bin/sh
+# Runs the built program on renderers that misbehave as processes.
+set -eu
+echo '{"chunks": [[7], [9]], "reloads": []}' > plan.json
+
+# Writes a renderer that copies its input, and then runs $1 if its chunks are of 7.
+renderer() {
+  printf '#!/bin/sh\ncp "$2" "$3"\nif grep -qF "[7]" "$1"; then\n%s\nfi\n' "$1" > render
+  chmod +x render
+}
+
+# Runs the program with the remaining arguments, and expects exit code $1 and the text $2.
+expect() {
+  expected_code=$1 text=$2 code=0
+  shift 2
+  "$PROGRAM" "$@" > out 2>&1 || code=$?
+  if [ "$code" != "$expected_code" ] || ! grep -qF -- "$text" out; then
+    echo "expected $expected_code and '$text', but got $code: $(cat out)"
+    exit 1
+  fi
+}
+
+# Expects that the command $1 fails one render with the text $2, and that the others match.
+contained() {
+  renderer "$1"
+  expect 1 "$2" --renderer ./render --plan plan.json --timeout 5s
+  grep -qF '2 matched, 1 failed' out
+}
+
+nothing_is_left() {
+  if kill -0 "$(cat pid)" 2> /dev/null; then echo "a process was left running"; exit 1; fi
+  [ -z "$(ls -Ap samesound-out/* | grep '/$')" ]
+  rm pid
+}
+
+contained 'kill -SEGV $$' 'killed by SIGSEGV'
+contained 'echo no room >&2; exit 4' 'exited with code 4: no room'
+contained 'rm "$3"' 'it wrote no output file'
+contained 'head -c 999 "$2" > "$3"' 'its output is cut short'
+contained 'rm "$3"; mkfifo "$3"' "its output isn't a WAV file"
+contained 'printf "\001" | dd of="$3" bs=1 seek=22 conv=notrunc' 'has 1 channel at 48000 Hz'
+contained 'echo latency=5' '5 samples early'
+contained 'trap "" TERM; setsid sleep 60 & echo $! > pid; yes' 'still running after 5s'
+nothing_is_left
+
+# A helper that outlives a good render is stopped, and isn't a failure.
+renderer 'sleep 60 & echo $! > pid'
+expect 0 '3 matched, 0 failed' --renderer ./render --plan plan.json
+nothing_is_left
+
+# A signal stops the renders, and gives no verdict.
+renderer 'echo $$ > pid; exec sleep 60'
+"$PROGRAM" --renderer ./render --plan plan.json > out 2> /dev/null &
+for _ in $(seq 300); do [ -s pid ] && break; sleep 0.1; done
+kill $!
+code=0
+wait $! || code=$?
+[ "$code" = 143 ]
+[ ! -s out ]
+nothing_is_left
+
+expect 2 "can't run ./missing" --renderer ./missing
+expect 2 "plan.json isn't a WAV file" --renderer ./render --input plan.json
+expect 2 'in the plan' --renderer ./render --plan render
+expect 2 'no such file' --renderer ./render --plan missing.json
+expect 2 'jobs' --renderer ./render --jobs 0
+echo '{"tail": 4000000000}' > plan.json
+expect 2 'too long for a WAV file' --renderer ./render --plan plan.json
