@@ -2,14 +2,16 @@
 import cli
 import cores
 import io
+import json
+import shlex
 import sockets
 import system
 import tasks
 import ./audio { Audio }
 import ./judge { CannotRun }
 import ./plans { Plan }
-import ./renderer { Program, Renderer }
-import ./report { Report }
+import ./renderer { Job, Program, Renderer }
+import ./report { Bug, Report }
 import ./run_folder { RunFolder }
 import ./session
 import ./test_signal
@@ -61,12 +63,30 @@ fn prepare(options: Options) -> (Plan, Program) {
   (plan, Program { name: options.renderer, timeout: options.timeout, folder, rate, channels })
 }
 
+// Saves a bug's simplest job beside its reference's, and returns the shell line that renders it.
+fn save_jobs(bug: Bug, number: Int, plan: Plan, program: Program) -> Text {
+  folder = program.folder
+  setup = bug.group.simplest.setup
+  reference = setup.reference(plan.plain_chunk)
+  io.save_new(folder.job(number), json.encode(Job(bug.preset, setup)))
+  io.save_new(folder.reference_job(number), json.encode(Job(bug.preset, reference)))
+  words: List<Text> = [
+    program.name.text(),
+    folder.job(number).display(),
+    folder.input().display(),
+    folder.output(number).display(),
+  ]
+  words.map(word => shlex.quote(word)).join(" ")
+}
+
 fn check_effect(options: Options) -> u8 {
   (plan, program) = prepare(options)
   jobs = options.jobs else cores.count()
   results = with Renderer = program { session.run(plan, jobs, program.folder.path) }
   findings = Report(results, plan.plain_chunk)
-  io.write_stdout(findings.text())
+  var commands = List<Text>()
+  for index, bug in findings.bugs { commands.push(save_jobs(bug, index + 1, plan, program)) }
+  io.write_stdout(findings.text(commands))
   if findings.is_clean() { all_matched } else { found_problems }
 }
 

@@ -35,11 +35,14 @@ pub fn Report.is_clean(self) -> Bool {
   @results.all(checked => checked.verdict is :judged(tally) and tally.failures.is_empty())
 }
 
-pub fn Report.text(self) -> Text {
+// `commands` has a shell line for each bug, which renders its simplest setup again.
+pub fn Report.text(self, commands: [Text]) -> Text {
+  require commands.size == @bugs.size
+
   var lines = List<Text>()
   for index, bug in @bugs {
     if index == 0 or @bugs[index - 1].symptom() != bug.symptom() { lines.push(bug.symptom().title) }
-    lines.append(bug.lines(index + 1))
+    lines.append(bug.lines(index + 1, commands[index]))
     lines.push("")
   }
 
@@ -50,7 +53,7 @@ pub fn Report.text(self) -> Text {
   lines.map(line => printf.replace_control_chars(line) + "\n").join("")
 }
 
-fn Bug.lines(self, number: Int) -> List<Text> {
+fn Bug.lines(self, number: Int, command: Str) -> List<Text> {
   Group { causes, simplest, members } = @group
   cause: Text = if causes.is_empty() {
     "even in plain playback"
@@ -62,6 +65,7 @@ fn Bug.lines(self, number: Int) -> List<Text> {
     "  #{number} {@preset.name}, {cause}",
     "    simplest: {simplest.setup.describe()}",
     "      {describe_problem(simplest.problem)}",
+    "      repeat: {command}",
   ]
   for member in members {
     if member.setup == simplest.setup { continue }

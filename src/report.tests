@@ -51,22 +51,25 @@ fn crashing() -> PresetResult {
 }
 
 test "failures are grouped by symptom and then by cause, each with its simplest setup" {
-  expect Report([clicking(), crashing(), unrepeatable()], 8).text() == """
+  expect Report([clicking(), crashing(), unrepeatable()], 8).text(["one", "two", "three"]) == """
     Crash
       #1 hall, caused by control changes
         simplest: chunks of 8; gain=0 at 40
           boom�
+          repeat: one
 
     Click
       #2 warm, caused by chunk size
         simplest: chunks of 3
           first differs at sample 3, channel 2: 0.5 instead of 0.25; loud
+          repeat: two
         also: chunks of 5, 2 (sample 7, channel 2)
         also: chunks of 9, 3; reload at 30 (sample 12, channel 2)
 
       #3 warm, caused by save and reload
         simplest: chunks of 8; reload at 30
           first differs at sample 30, channel 2: 0.5 instead of 0.25; loud
+          repeat: three
 
     Presets
       warm: 2 matched, 3 failed

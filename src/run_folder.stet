@@ -20,3 +20,7 @@ pub fn RunFolder.create(parent: Path, input: [u8]) -> RunFolder {
 }
 
 pub fn RunFolder.input(self) -> Path { "{@path}/input.wav" }
+
+pub fn RunFolder.job(self, bug: Int) -> Path { "{@path}/bug-{bug}.json" }
+pub fn RunFolder.reference_job(self, bug: Int) -> Path { "{@path}/bug-{bug}-reference.json" }
+pub fn RunFolder.output(self, bug: Int) -> Path { "{@path}/bug-{bug}.wav" }

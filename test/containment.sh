@@ -35,6 +35,12 @@ nothing_is_left() {
 
 contained 'kill -SEGV $$' 'killed by SIGSEGV'
 contained 'echo no room >&2; exit 4' 'exited with code 4: no room'
+
+# The line that's printed fails in the same way.
+code=0
+sh -c "$(sed -n 's/^ *repeat: //p' out)" 2> /dev/null || code=$?
+[ "$code" = 4 ]
+
 contained 'rm "$3"' 'it wrote no output file'
 contained 'head -c 999 "$2" > "$3"' 'its output is cut short'
 contained 'rm "$3"; mkfifo "$3"' "its output isn't a WAV file"
@@ -47,6 +53,12 @@ nothing_is_left
 renderer 'sleep 60 & echo $! > pid'
 expect 0 '3 matched, 0 failed' --renderer ./render --plan plan.json
 nothing_is_left
+
+# Runs that start together each get a folder of their own.
+renderer 'exit 1'
+for _ in 1 2 3 4; do "$PROGRAM" --renderer ./render --plan plan.json --out together > /dev/null & done
+wait
+[ "$(ls together/*/bug-1.json | wc -l)" -eq 4 ]
 
 # A signal stops the renders, and gives no verdict.
 renderer 'echo $$ > pid; exec sleep 60'
