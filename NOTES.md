@@ -13,6 +13,19 @@
 4. A failed reference cancels only the comparisons that need it.
 5. A render that crashes or hangs costs me that render alone, and nothing is left running.
 6. The simplest setup that I'm given was really rendered, and showed the same symptom.
-7. Every failure is in the report under its symptom, in whatever order the renders finish.
+7. Every planned render that fails is in the report under its symptom, in whatever order the renders finish.
 
 ## Other rules
+- Only the input and its tail are compared. Extra output is ignored, and a render that stops early counts as silent from there.
+- A reference fails if either of its renders crashes, hangs, stops early or has a sample that isn't finite. That failure is reported and narrowed like any other.
+- References that disagree during narrowing also make the preset unrepeatable. No more of its setups are then started.
+- A click is a difference that never lasts over 5 ms, and adds up to at most a quarter of the input's length.
+- A tail is missing if the render falls silent for good before the reference does, having matched until then or until the input ended.
+- Drift is an error that keeps growing, or a slip in time of up to 8,192 samples. A slip that's the same throughout is a wrong declared latency.
+- Narrowing only leaves things out, or goes back to the reference's chunk size. It never invents a size or moves an event.
+- Narrowing follows one symptom, so a bug whose symptom varies with the setup is listed under each.
+- A failure that's met only while narrowing is reported if its symptom is new for that preset.
+- Apart from references, each setup is rendered once, so a crash that strikes at random may be blamed on its setup.
+- Each planned reference counts as one setup in "matched" or "failed".
+- If a renderer prints several `latency=` lines, the last one counts.
+- A signal, or a renderer that can't be started, ends the run with no report.
