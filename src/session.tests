@@ -101,3 +101,14 @@ test "a renderer that can't be started stops the run" {
 
   expect io.list_names("work") == ["other"]
 }
+
+// This one is short, so that the simulation can try many orders.
+test "two searches race for one reference and one simpler render" {
+  setups: List<Setup> = [Setup { chunks: [3] }, Setup { chunks: [5, 3] }]
+  plan = Plan { ..plan_for(["hangs"]), setups }
+  results = simulate(only: [], () => run(plan, 2, "work"))
+  expect results[0].verdict is :judged(tally)
+    and tally.failures.size == 2
+    and tally.causes() == ["hang: chunks of 3"]
+  expect Renders.jobs().size == 4
+}
