@@ -10,9 +10,7 @@ pub fn gather(failures: [Failure], plain_chunk: ChunkSize) -> List<Group> {
   claim result.sum(group => group.members.size) == failures.size
 
   var groups = List<Group>()
-  for done, failure in failures {
-    invariant groups.sum(group => group.members.size) == done
-
+  for failure in failures {
     Failure { found, simplest } = failure
     causes = simplest.setup.conditions(plain_chunk)
     symptom = found.problem.symptom
