@@ -1,4 +1,5 @@
 import io
+import sim
 import system { FakeDisk, FakeLog }
 import unix { FakeProcess }
 import ./fake_effect { Activity, FakeEffect, Renders, plan_for }
@@ -102,11 +103,15 @@ test "a renderer that can't be started stops the run" {
   expect io.list_names("work") == ["other"]
 }
 
-// This one is short, so that the simulation can try many orders.
+// This one is short, so that the simulation can try many orders and faults.
 test "two searches race for one reference and one simpler render" {
   setups: List<Setup> = [Setup { chunks: [3] }, Setup { chunks: [5, 3] }]
   plan = Plan { ..plan_for(["hangs"]), setups }
-  results = simulate(only: [], () => run(plan, 2, "work"))
+  results = simulate(() => run(plan, 2, "work")) catch _ {
+    expect Sim.has_faults()
+    return
+  }
+
   expect results[0].verdict is :judged(tally)
     and tally.failures.size == 2
     and tally.causes() == ["hang: chunks of 3"]
