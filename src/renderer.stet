@@ -5,9 +5,10 @@ import exec { any_argument }
 import file_changes
 import io
 import json { Json }
+import system
 import tasks
 import unix
-import ./audio { Channels, Frames, Rate }
+import ./audio { Audio, Channels, Frames, Rate }
 import ./compare { Render }
 import ./plans { Preset }
 import ./run_folder { RunFolder }
@@ -45,8 +46,8 @@ pub data Program {
 
 pub Program is Renderer {
   fn render(self, job: Job) -> Renderer.render {
-    render = file_changes.with_temp_folder_in(@folder.path, (name, _) => {
-      @render_in("{@folder.path}/{name}", job)
+    render = file_changes.with_temp_folder_in(@folder.path, (name, opened) => {
+      @render_in("{@folder.path}/{name}", opened, job)
     }) catch e {
       if tasks.is_canceled() { return :canceled }
       return match e {
@@ -62,9 +63,12 @@ pub Program is Renderer {
 
 data NotStarted { reason: Text }
 
-fn Program.render_in(self, folder: Path, job: Job) -> Render {
+const output_name = "output.wav"
+
+// Once the renderer has run, `folder` may lead anywhere, so its files are read through `opened`.
+fn Program.render_in(self, folder: Path, opened: io.Folder, job: Job) -> Render {
   job_file: Path = "{folder}/job.json"
-  output: Path = "{folder}/output.wav"
+  output: Path = "{folder}/{output_name}"
   io.save(job_file, json.encode(job), durable: false)
   program = @name.setting()
   latency = run(
@@ -72,15 +76,7 @@ fn Program.render_in(self, folder: Path, job: Job) -> Render {
     @timeout,
   )
 
-  file = io.stat(output) else fail bad_output("it wrote no output file")
-  if file.kind is not :file or file.size > wav.max_file_bytes {
-    fail bad_output("its output {wav.Invalid.not_wav.message}")
-  }
-
-  sound = wav.decode(io.read(output)) catch wav.Invalid(e) {
-    fail bad_output("its output {e.message}")
-  }
-
+  sound = read_output(opened)
   if sound.rate != @rate or sound.channels != @channels {
     fail bad_output(
       "its output has {sound.channels.with_noun("channel")} at {sound.rate} Hz, unlike the input"
@@ -88,6 +84,24 @@ fn Program.render_in(self, folder: Path, job: Job) -> Render {
   }
 
   Render { audio: sound, latency }
+}
+
+fn read_output(folder: io.Folder) -> Audio {
+  file = folder.read(output_name, wav.max_file_bytes) catch e {
+    fail bad_output(renderers_fault(e.reason) else fail e)
+  }
+
+  wav.decode(file) catch wav.Invalid(e) { fail bad_output("its output {e.message}") }
+}
+
+// Says what the renderer did to make its file unreadable. Any other reason is trouble with the
+// machine, which mustn't be blamed on the effect.
+table renderers_fault(reason: system.FsError) -> Str? {
+  :missing                              => "it wrote no output file"
+  :link                                 => "its output is a link"
+  :denied                               => "its output may not be read"
+  :is_folder or :not_file or :too_large => "its output isn't a WAV file"
+  else                                  => none
 }
 
 // Runs the renderer to its end, and returns the latency that it declared.

@@ -1,7 +1,11 @@
 // A fake child can't write a file, so test/containment.sh covers what's done with the output.
 import exec { FakeExec, FakeStreams, Script, Scripts }
+import file_details
+import system { FakeDisk }
 
-with Exec, Scripts = FakeExec.new(), Net = FakeStreams.new()
+with Exec, Scripts = FakeExec.new(),
+  Net = FakeStreams.new(),
+  Fs, Disk, FileInfo, FileControl = FakeDisk.new()
 
 fn play(script: Script) -> Frames {
   Exec.register("effect", script)
@@ -44,6 +48,29 @@ test "a hang is killed, even if it ignores signals" {
 
 test "a renderer that can't start isn't blamed on the effect" {
   expect play(Script { runnable: false }) fails NotStarted { .. }
+}
+
+fn beep() -> Audio { Audio { rate: 8000, channels: 1, samples: [0.5, -0.5] } }
+
+fn folder_with_output() -> io.Folder {
+  Fs.files["work/output.wav"] = wav.encode(beep())
+  io.Folder.open_to_edit("work")
+}
+
+test "an output that the renderer locked is its own fault" {
+  folder = folder_with_output()
+  file_details.chmod("work/output.wav", 0)
+  expect read_output(folder) fails Problem { detail: "its output may not be read", .. }
+}
+
+test "a failing disk isn't blamed on the effect" {
+  folder = folder_with_output()
+  sound = simulate(() => read_output(folder)) catch e {
+    expect e is io.Error(_)
+    return
+  }
+
+  expect sound == beep()
 }
 
 test "a job is written as README.md says" {

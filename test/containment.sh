@@ -25,6 +25,7 @@ contained() {
   renderer "$1"
   expect 1 "$2" --renderer ./render --plan plan.json --timeout 5s
   grep -qF '2 matched, 1 failed' out
+  grep -qF 'simplest: chunks of 7' out
 }
 
 nothing_is_left() {
@@ -44,6 +45,12 @@ sh -c "$(sed -n 's/^ *repeat: //p' out)" 2> /dev/null || code=$?
 contained 'rm "$3"' 'it wrote no output file'
 contained 'head -c 999 "$2" > "$3"' 'its output is cut short'
 contained 'rm "$3"; mkfifo "$3"' "its output isn't a WAV file"
+contained 'rm "$3"; mkdir "$3"' "its output isn't a WAV file"
+contained 'mv "$3" outside.wav; ln -s "$PWD/outside.wav" "$3"' 'its output is a link'
+contained 'ln -sf /nowhere "$3"' 'its output is a link'
+contained 'rm "$3"; ln -s output.wav "$3"' 'its output is a link'
+[ -s outside.wav ]  # Cleaning up doesn't follow a link either.
+contained 'rm -r "$(dirname "$3")"' 'it wrote no output file'
 contained 'printf "\001" | dd of="$3" bs=1 seek=22 conv=notrunc' 'has 1 channel at 48000 Hz'
 contained 'echo latency=5' '5 samples early'
 contained 'trap "" TERM; setsid sleep 60 & echo $! > pid; yes' 'still running after 5s'
@@ -59,6 +66,12 @@ renderer 'exit 1'
 for _ in 1 2 3 4; do "$PROGRAM" --renderer ./render --plan plan.json --out together > /dev/null & done
 wait
 [ "$(ls together/*/bug-1.json | wc -l)" -eq 4 ]
+
+# A link in place of the render's whole folder isn't followed to a good output.
+mkdir elsewhere
+renderer 'mv "$3" elsewhere; rm -r "$(dirname "$3")"; ln -s "$PWD/elsewhere" "$(dirname "$3")"'
+expect 1 'it wrote no output file' --renderer ./render --plan plan.json --out swapped
+grep -qF '2 matched, 1 failed' out
 
 # A signal stops the renders, and gives no verdict.
 renderer 'echo $$ > pid; exec sleep 60'
