@@ -11,7 +11,7 @@
 2. Every mismatch names its exact first sample, and a render that differs never passes.
 3. If two reference renders disagree, that preset is reported as unrepeatable and isn't judged.
 4. A failed reference cancels only the comparisons that need it.
-5. A render that crashes or hangs costs me that render alone, and nothing is left running.
+5. A render that crashes, hangs or spoils its own files costs me that render alone, and nothing is left running.
 6. The simplest setup that I'm given was really rendered, and showed the same symptom.
 7. Every planned render that fails is in the report under its symptom, in whatever order the renders finish.
 
@@ -27,5 +27,6 @@
 - A failure that's met only while narrowing is reported if its symptom is new for that preset.
 - Apart from references, each setup is rendered once, so a crash that strikes at random may be blamed on its setup.
 - Each planned reference counts as one setup in "matched" or "failed".
+- A render that changes its input is listed under "Unusable output", unless it also crashes or hangs. The repeat lines share the run's one `input.wav`, so repeating such a render by hand changes that.
 - If a renderer prints several `latency=` lines, the last one counts.
 - A signal, or a renderer that can't be started, ends the run with no report.

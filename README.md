@@ -43,7 +43,7 @@ It's a JSON object, such as [demo/plan.json](demo/plan.json), and every field is
 A render's reference has the same preset and control changes, in chunks of `reference_chunk` and with no reloads. It's rendered twice, and if the two disagree, the preset is unrepeatable and isn't judged.
 
 ## The renderer
-It's started as `PROGRAM JOB.json INPUT.wav OUTPUT.wav`, several at a time. [demo/echo.py](demo/echo.py) is a whole one. The input is 32-bit float and already has the tail's silence. All renders share it, so don't change it. A job looks like this:
+It's started as `PROGRAM JOB.json INPUT.wav OUTPUT.wav`, several at a time. [demo/echo.py](demo/echo.py) is a whole one. The input is 32-bit float and already has the tail's silence. Each render gets its own copy, and one that changes or removes that has failed. A job looks like this:
 
     {"preset":"warm","controls":{"mix":0.5},"chunks":[64],"changes":[{"at":9,"control":"mix","value":0.25}],"reloads":[]}
 

@@ -50,7 +50,7 @@ fn read_plan(file: cli.File?, input: Audio) -> Plan {
   plans.parse(text, input) catch e { fail CannotRun { message: "in the plan, {e.message}" } }
 }
 
-// Reads the plan, and writes the input that every render will be given.
+// Reads the plan, and makes the input that every render will be given a copy of.
 fn prepare(options: Options) -> (Plan, Program) {
   sound = read_input(options.input)
   plan = read_plan(options.plan, sound)
@@ -60,7 +60,10 @@ fn prepare(options: Options) -> (Plan, Program) {
   }
 
   folder = RunFolder.create(options.out?.path() else "samesound-out", input)
-  (plan, Program { name: options.renderer, timeout: options.timeout, folder, rate, channels })
+  (
+    plan,
+    Program { name: options.renderer, timeout: options.timeout, folder, input, rate, channels },
+  )
 }
 
 // Saves a bug's simplest job beside its reference's, and returns the shell line that renders it.

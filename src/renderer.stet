@@ -39,6 +39,7 @@ pub data Program {
   name: cli.Setting,
   timeout: Duration,
   folder: RunFolder,
+  input: List<u8>,  // a WAV file
   // The input's format, which every output has to have.
   rate: Rate,
   channels: Channels,
@@ -63,20 +64,23 @@ pub Program is Renderer {
 
 data NotStarted { reason: Text }
 
+const input_name = "input.wav"
 const output_name = "output.wav"
 
-// Once the renderer has run, `folder` may lead anywhere, so its files are read through `opened`.
+// Each render has its own copy of the input, so that it can't spoil another's. Once the renderer
+// has run, `folder` may lead anywhere, so its files are read through `opened`.
 fn Program.render_in(self, folder: Path, opened: io.Folder, job: Job) -> Render {
   job_file: Path = "{folder}/job.json"
+  input: Path = "{folder}/{input_name}"
   output: Path = "{folder}/{output_name}"
   io.save(job_file, json.encode(job), durable: false)
+  io.save(input, @input, durable: false)
   program = @name.setting()
-  latency = run(
-    "{program} {any_argument(job_file)} {any_argument(@folder.input())} {any_argument(output)}",
-    @timeout,
-  )
+  latency =
+    run("{program} {any_argument(job_file)} {any_argument(input)} {any_argument(output)}", @timeout)
 
   sound = read_output(opened)
+  if not is_input_intact(opened, @input) { fail bad_output("it changed its input file") }
   if sound.rate != @rate or sound.channels != @channels {
     fail bad_output(
       "its output has {sound.channels.with_noun("channel")} at {sound.rate} Hz, unlike the input"
@@ -92,6 +96,22 @@ fn read_output(folder: io.Folder) -> Audio {
   }
 
   wav.decode(file) catch wav.Invalid(e) { fail bad_output("its output {e.message}") }
+}
+
+fn is_input_intact(folder: io.Folder, original: [u8]) -> Bool {
+  file = folder.open(input_name) catch e {
+    if renderers_fault(e.reason) is none { fail e }
+    return false
+  }
+
+  // It's read in pieces, so that a long input isn't held once more for each render.
+  var at: Size = 0, is_same = file.size() == original.size
+  file.read_with(max_bytes: original.size, piece => {
+    is_same = is_same and original[at..].starts_with(piece)
+    at += piece.size
+  })
+
+  is_same
 }
 
 // Says what the renderer did to make its file unreadable. Any other reason is trouble with the

@@ -73,6 +73,16 @@ test "a failing disk isn't blamed on the effect" {
   expect sound == beep()
 }
 
+test "a change to any part of a long input is noticed" {
+  original = List.filled_by(300_000, at => u8(at % 251))
+  Fs.files["work/input.wav"] = original
+  folder = io.Folder.open_to_edit("work")
+  expect is_input_intact(folder, original)
+
+  io.open_to_write("work/input.wav").write_at(each(0, 150_000, 299_999, 300_000), [255])
+  expect not is_input_intact(folder, original)
+}
+
 test "a job is written as README.md says" {
   preset = Preset { name: "warm", controls: Map.of_pairs([("mix", 0.5)]) }
   setup = Setup { chunks: [64], changes: [Change { at: 9, control: "mix", value: 0.25 }] }

@@ -20,10 +20,12 @@ expect() {
   fi
 }
 
-# Expects that the command $1 fails one render with the text $2, and that the others match.
+# Expects that the command $1 fails one render with the text $2, and that the others match. Any
+# further arguments are options.
 contained() {
   renderer "$1"
-  expect 1 "$2" --renderer ./render --plan plan.json --timeout 5s
+  shift
+  expect 1 "$@" --renderer ./render --plan plan.json --timeout 5s
   grep -qF '2 matched, 1 failed' out
   grep -qF 'simplest: chunks of 7' out
 }
@@ -56,6 +58,18 @@ contained 'echo latency=5' '5 samples early'
 contained 'trap "" TERM; setsid sleep 60 & echo $! > pid; yes' 'still running after 5s'
 nothing_is_left
 
+# A render that spoils its input is the one to be blamed, whether the others follow it or run
+# beside it. The input that's kept for the repeat lines stays whole.
+for damage in ': > "$2"' 'rm "$2"' 'rm "$2"; mkfifo "$2"' 'ln -sf "$PWD/outside.wav" "$2"' \
+  'echo >> "$2"' 'printf x | dd of="$2" bs=1 seek=700000 conv=notrunc'; do
+  for jobs in 1 3; do
+    rm -rf spoiled
+    contained "$damage" 'it changed its input file' --jobs $jobs --out spoiled
+    cmp spoiled/run-1/input.wav outside.wav
+  done
+done
+contained ': > "$2"; exit 4' 'exited with code 4' --jobs 1
+
 # A helper that outlives a good render is stopped, and isn't a failure.
 renderer 'sleep 60 & echo $! > pid'
 expect 0 '3 matched, 0 failed' --renderer ./render --plan plan.json
@@ -69,9 +83,8 @@ wait
 
 # A link in place of the render's whole folder isn't followed to a good output.
 mkdir elsewhere
-renderer 'mv "$3" elsewhere; rm -r "$(dirname "$3")"; ln -s "$PWD/elsewhere" "$(dirname "$3")"'
-expect 1 'it wrote no output file' --renderer ./render --plan plan.json --out swapped
-grep -qF '2 matched, 1 failed' out
+contained 'mv "$2" "$3" elsewhere; rm -r "${3%/*}"; ln -s "$PWD/elsewhere" "${3%/*}"' \
+  'it wrote no output file' --out swapped
 
 # A signal stops the renders, and gives no verdict.
 renderer 'echo $$ > pid; exec sleep 60'
