@@ -47,6 +47,11 @@ pub data Program {
 
 pub Program is Renderer {
   fn render(self, job: Job) -> Renderer.render {
+    // No output in another format reaches a comparison.
+    claim if result is :rendered(render) {
+      render.audio.rate == @rate and render.audio.channels == @channels
+    }
+
     render = file_changes.with_temp_folder_in(@folder.path, (name, opened) => {
       @render_in("{@folder.path}/{name}", opened, job)
     }) catch e {
@@ -70,6 +75,12 @@ const output_name = "output.wav"
 // Each render has its own copy of the input, so that it can't spoil another's. Once the renderer
 // has run, `folder` may lead anywhere, so its files are read through `opened`.
 fn Program.render_in(self, folder: Path, opened: io.Folder, job: Job) -> Render {
+  // The sound is passed on as it was read, with the delay that this render declared.
+  claim if succeeds {
+    any read_output(_) returned sound { identical(result.audio, sound) }
+      and any run(_, timeout) returned latency { timeout == @timeout and result.latency == latency }
+  }
+
   job_file: Path = "{folder}/job.json"
   input: Path = "{folder}/{input_name}"
   output: Path = "{folder}/{output_name}"
