@@ -64,7 +64,7 @@ pub fn first_mismatch(reference: Render, trial: Render, standard: Standard) -> M
 }
 
 // The render with just its declared delay skipped.
-spec fn aligned(render: Render, frame: Int, channel: Int) -> F64 {
+pub spec fn aligned(render: Render, frame: Int, channel: Int) -> F64 {
   channels = render.audio.channels
   skipped = render.latency * channels
   sample = render.audio.samples.get(skipped + frame * channels + channel) else return 0.0

@@ -52,6 +52,37 @@ fn in_slot<E>(work: fn() -> Outcome fails E) -> Outcome {
 }
 
 fn Judge.render_reference(self, setup: Setup) -> Outcome {
+  claim before Renderer.render(job) { identical(job, Job(@preset, setup)) }
+
+  // If either render crashes or hangs, the reference has failed in that way.
+  claim if succeeds {
+    every Renderer.render(_) returned answer {
+      if answer is :failed(problem) { identical(result, :failed(problem)) }
+    }
+  }
+
+  // It's only accepted, or found unrepeatable, on two whole renders that were compared to the end
+  // of the tail.
+  claim if succeeds {
+    if Renderer.render.calls is [one, two]
+        and one.result is some(:rendered(first))
+        and two.result is some(:rendered(second))
+        and symptoms.unfit_as_reference(first, @plan.standard) is none
+        and symptoms.unfit_as_reference(second, @plan.standard) is none {
+      match compare.first_mismatch(first, second, @plan.standard) {
+        some(mismatch) => identical(result, :disagreed(mismatch))
+        none => result is :matched
+      }
+    } else {
+      result is :failed(problem)
+        and any Renderer.render(_) returned answer {
+          identical(answer, :failed(problem))
+            or (answer is :rendered(render)
+              and identical(symptoms.unfit_as_reference(render, @plan.standard), problem))
+        }
+    }
+  }
+
   standard = @plan.standard
   first = @render_in_full(setup) catch Problem(problem) { return :failed(problem) }
   second = @render_in_full(setup) catch Problem(problem) { return :failed(problem) }

@@ -1,5 +1,6 @@
 import system { FakeDisk }
 import tasks
+import ./audio { Audio }
 import ./fake_effect { Activity, FakeEffect, Renders, plan_for }
 import ./ledger { Ledger }
 
@@ -48,4 +49,48 @@ test "no trial is rendered against references that disagree" {
   expect outcomes("noisy") == "Dccccc Dccccc Dccccc"
   expect Known.disagreement()?.mismatch.frame == 9
   expect Renders.jobs().size == 6
+}
+
+// These have the renderer's answers scripted, to reach what FakeEffect never does.
+fn steady(size: Size = 120) -> Render {
+  Render {
+    audio: Audio { rate: 1000, channels: 1, samples: List.filled(size, F32(0.5)) },
+    latency: 0,
+  }
+}
+
+fn steady_but(frame: Size, sample: F32) -> Render {
+  var render = steady()
+  render.audio.samples[frame] = sample
+  render
+}
+
+fn outcome_of(setup: Setup, take answers: List<Renderer.render>) -> Outcome {
+  for answer in take answers { Renderer.render.answer_next(answer) }
+  plan = plan_for(["clean"])
+  Judge { plan, preset: plan.presets[0], shelf: "." }.outcome(setup)
+}
+
+fn plain() -> Setup { Setup { chunks: [8] } }
+
+test "a reference's renders are compared from the first sample to the last of the tail" {
+  frame = each(0, 99, 100, 119)
+  expect outcome_of(plain(), [:rendered(steady()), :rendered(steady_but(frame, 0.25))])
+    == :disagreed(compare.Mismatch { frame, channel: 0, expected: 0.5, actual: 0.25 })
+}
+
+test "a reference fails if its second render crashes or hangs, and its trials are canceled" {
+  problem = Problem { symptom: each(:crash, :hang), detail: "the second time" }
+  expect outcome_of(plain(), [:rendered(steady()), :failed(problem)]) == :failed(problem)
+  expect outcome_of(Setup { chunks: [7] }, []) is :canceled
+  expect Renderer.render.calls.size == 2 and Known.disagreement() is none
+}
+
+test "a reference fails if either render stops early, or isn't finite" {
+  (unfit, symptom) = each(
+    (steady(119), symptoms.Symptom.bad_output),
+    (steady_but(119, F32.nan()), symptoms.Symptom.invalid_samples),
+  )
+  answers: List<Renderer.render> = each([:rendered(unfit)], [:rendered(steady()), :rendered(unfit)])
+  expect outcome_of(plain(), answers) is :failed(problem) and problem.symptom == symptom
 }

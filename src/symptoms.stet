@@ -38,6 +38,8 @@ pub fn diagnose(reference: Render, trial: Render, standard: Standard) -> Problem
 
 // Nothing can be judged against a render that stops early, or has samples that aren't numbers.
 pub fn unfit_as_reference(render: Render, standard: Standard) -> Problem? {
+  claim (result is none) == is_whole_and_finite(render, standard.frames)
+
   needed = standard.frames + render.latency
   if render.audio.frames() < needed {
     detail = "a reference needs {needed} samples, and it wrote {render.audio.frames()}"
@@ -54,6 +56,15 @@ pub fn unfit_as_reference(render: Render, standard: Standard) -> Problem? {
   }
 
   none
+}
+
+spec fn is_whole_and_finite(render: Render, frames: Int) -> Bool {
+  render.audio.samples.size >= (render.latency + frames) * render.audio.channels
+    and every frame in 0..frames {
+      every channel in 0..render.audio.channels {
+        compare.aligned(render, frame, channel).is_finite()
+      }
+    }
 }
 
 // Two renders, and the first frame at which they differ.
