@@ -95,12 +95,33 @@ fn Judge.render_reference(self, setup: Setup) -> Outcome {
 }
 
 fn Judge.render_trial(self, setup: Setup, against: Setup) -> Outcome {
+  claim before Renderer.render(job) { identical(job, Job(@preset, setup)) }
+  claim before Judge.load_reference(_, loaded) { identical(loaded, against) }
+
+  // A trial matches exactly when it's within the plan's own tolerance, to the end of the tail.
+  claim if succeeds {
+    Renderer.render.calls is [call] and match call.result {
+      some(:rendered(trial)) => any Judge.load_reference(_, _) returned reference {
+        match compare.first_mismatch(reference, trial, @plan.standard) {
+          some(mismatch) => result is :failed(problem) and identical(problem.mismatch, mismatch)
+          none => result is :matched
+        }
+      }
+      some(:failed(problem)) => identical(result, :failed(problem))
+      else => false
+    }
+  }
+
   standard = @plan.standard
   trial = @render(setup) catch Problem(problem) { return :failed(problem) }
-  reference = bytes.try_decode<Render>(io.read(@shelved(against)))
-    else fail CannotRun { message: "a reference's temporary file was damaged" }
+  reference = @load_reference(against)
   problem = cores.compute(() => symptoms.diagnose(reference, trial, standard)) else fail NoAnswer {}
   if problem is some(found) { :failed(found) } else { :matched }
+}
+
+fn Judge.load_reference(self, reference: Setup) -> Render {
+  bytes.try_decode<Render>(io.read(@shelved(reference)))
+    else fail CannotRun { message: "a reference's temporary file was damaged" }
 }
 
 fn Judge.render_in_full(self, setup: Setup) -> Render {

@@ -65,9 +65,10 @@ fn steady_but(frame: Size, sample: F32) -> Render {
   render
 }
 
-fn outcome_of(setup: Setup, take answers: List<Renderer.render>) -> Outcome {
+fn outcome_of(setup: Setup, take answers: List<Renderer.render>, tolerance: F64 = 0.0) -> Outcome {
   for answer in take answers { Renderer.render.answer_next(answer) }
-  plan = plan_for(["clean"])
+  var plan = plan_for(["clean"])
+  plan.standard.tolerance = tolerance
   Judge { plan, preset: plan.presets[0], shelf: "." }.outcome(setup)
 }
 
@@ -93,4 +94,15 @@ test "a reference fails if either render stops early, or isn't finite" {
   )
   answers: List<Renderer.render> = each([:rendered(unfit)], [:rendered(steady()), :rendered(unfit)])
   expect outcome_of(plain(), answers) is :failed(problem) and problem.symptom == symptom
+}
+
+test "a trial is held to the plan's tolerance, however tight or loose" {
+  (tolerance, last_allowed) = each((0.0, F32(0.5)), (0.00001, F32(0.500_009_95)), (0.25, F32(0.75)))
+  expect outcome_of(plain(), [:rendered(steady()), :rendered(steady())], tolerance) is :matched
+  expect outcome_of(Setup { chunks: [7] }, [:rendered(steady_but(119, last_allowed))], tolerance)
+    is :matched
+
+  too_far = steady_but(119, F32.from_bits(last_allowed.bits() + 1))
+  expect outcome_of(Setup { chunks: [9] }, [:rendered(too_far)], tolerance) is :failed(problem)
+    and problem.mismatch?.frame == 119
 }

@@ -83,6 +83,11 @@ fn save_jobs(bug: Bug, number: Int, plan: Plan, program: Program) -> Text {
 }
 
 fn check_effect(options: Options) -> u8 {
+  // Every render is judged by the plan that was read, with nothing adjusted on the way.
+  claim before judge.Judge.outcome(referee, _) {
+    any plans.parse(_, _) returned plan { identical(referee.plan, plan) }
+  }
+
   (plan, program) = prepare(options)
   jobs = options.jobs else cores.count()
   results = with Renderer = program { session.run(plan, jobs, program.folder.path) }

@@ -32,6 +32,14 @@ pub data Plan {
 pub data Invalid { message: Text }
 
 pub fn parse(text: [u8], input: Audio) -> Plan {
+  // Renders are judged as the plan says, over the whole input and the whole tail.
+  claim if succeeds {
+    json.decode_strict<PlanFile>(text) returns written
+      and identical(result.standard.tolerance, written.tolerance)
+      and result.standard.frames == input.frames() + (written.tail else input.rate)
+      and result.plain_chunk == written.reference_chunk
+  }
+
   file = json.decode_strict<PlanFile>(text) catch e { fail Invalid { message: "{e}" } }
   frames = input.frames() + (file.tail else input.rate)
   if frames > wav.max_samples / input.channels {

@@ -1,23 +1,13 @@
 #!/bin/sh
 # Runs the built program on renderers that misbehave as processes.
 set -eu
+. "$(dirname "$0")/helpers.sh"
 echo '{"chunks": [[7], [9]], "reloads": []}' > plan.json
 
 # Writes a renderer that copies its input, and then runs $1 if its chunks are of 7.
 renderer() {
   printf '#!/bin/sh\ncp "$2" "$3"\nif grep -qF "[7]" "$1"; then\n%s\nfi\n' "$1" > render
   chmod +x render
-}
-
-# Runs the program with the remaining arguments, and expects exit code $1 and the text $2.
-expect() {
-  expected_code=$1 text=$2 code=0
-  shift 2
-  "$PROGRAM" "$@" > out 2>&1 || code=$?
-  if [ "$code" != "$expected_code" ] || ! grep -qF -- "$text" out; then
-    echo "expected $expected_code and '$text', but got $code: $(cat out)"
-    exit 1
-  fi
 }
 
 # Expects that the command $1 fails one render with the text $2, and that the others match. Any
