@@ -42,6 +42,17 @@ fn Judge.check_trial(self, setup: Setup) -> Outcome {
       and Judge.reference_outcome(_, against) returned :matched
   }
 
+  // Nothing but its own reference, or an unrepeatable preset, keeps a trial from being judged.
+  claim before Judge.reference_outcome(_, needed) { identical(needed.changes, setup.changes) }
+  claim if succeeds {
+    any Judge.render_trial(_, tried, _) returned outcome {
+      identical(tried, setup) and identical(result, outcome)
+    }
+      or (result is :canceled
+        and (any Judge.reference_outcome(_, _) returned outcome { outcome is not :matched }
+          or Known.disagreement returned some(_)))
+  }
+
   reference = setup.reference(@plan.plain_chunk)
   if @reference_outcome(reference) is not :matched { return :canceled }
   in_slot(() => @render_trial(setup, reference))

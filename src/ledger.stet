@@ -31,6 +31,10 @@ pub fn Ledger.new() -> Ledger { Ledger {} }
 fn Ledger.begin(edit self, key: Str) -> Bool { @begun.add(key) }
 
 fn Ledger.record(edit self, setup: Setup, outcome: Outcome) {
+  // A disagreement is never forgotten, and nothing else is taken for one.
+  claim (@first_disagreement is not none)
+    == (old @first_disagreement is not none or outcome is :disagreed(_))
+
   if outcome is :disagreed(mismatch) and @first_disagreement is none {
     @first_disagreement = Disagreement { setup, mismatch }
   }
