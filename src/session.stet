@@ -4,7 +4,7 @@ import file_changes
 import semaphore
 import tasks
 import ./judge { Judge, Slots }
-import ./ledger { Disagreement, Known, Ledger }
+import ./ledger { Disagreement, Known, Ledger, Outcome }
 import ./narrow { Finding }
 import ./plans { Plan, Preset }
 import ./setups { Setup }
@@ -17,6 +17,7 @@ pub type Verdict = unrepeatable(Disagreement) | judged(Tally)
 pub data Tally { matched: Size = 0, canceled: List<Setup> = [], failures: List<Failure> = [] }
 
 pub data Failure { found: Finding, simplest: Finding }
+  where found.problem.symptom == simplest.problem.symptom
 
 // Returns the results in the plan's order, with at most `jobs` renders running at once.
 pub fn run(plan: Plan, jobs: Size, scratch: Path) -> List<PresetResult> {
@@ -69,6 +70,20 @@ fn Tally.add(edit self, checked: Checked, edit strays: Deque<Finding>) {
 }
 
 fn check_setup(referee: Judge, setup: Setup) -> Checked {
+  // A setup that fails is never counted as anything else.
+  claim if succeeds and result is not :failed(_, _) {
+    every Judge.outcome(_, _) returned answer { answer is not :failed(_) }
+  }
+
+  claim if succeeds and result is :matched { was_judged(setup, :matched) }
+
+  // Both setups of a failure were really judged, and had just the problems that it gives.
+  claim if succeeds and result is :failed(failure, _) {
+    identical(failure.found.setup, setup)
+      and was_judged(setup, :failed(failure.found.problem))
+      and was_judged(failure.simplest.setup, :failed(failure.simplest.problem))
+  }
+
   match referee.outcome(setup) {
     :matched => :matched
     :canceled | :disagreed(_) => :canceled(setup)
@@ -91,4 +106,10 @@ fn isolate(referee: Judge, found: Finding) -> Checked {
   })
 
   :failed(Failure { found, simplest }, strays)
+}
+
+spec fn was_judged(setup: Setup, outcome: Outcome) -> Bool {
+  any Judge.outcome(_, asked) returned answer {
+    identical(asked, setup) and identical(answer, outcome)
+  }
 }
