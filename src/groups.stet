@@ -9,6 +9,26 @@ pub data Group { causes: List<Condition>, simplest: Finding, members: List<Findi
 pub fn gather(failures: [Failure], plain_chunk: ChunkSize) -> List<Group> {
   claim result.sum(group => group.members.size) == failures.size
 
+  // Each failure is in a group with its own symptom and causes, whose setup is at least as simple.
+  claim every failure in failures {
+    any group in result { stands_for(group, failure, plain_chunk) }
+  }
+
+  // No group mixes symptoms, and none makes up its simplest setup.
+  claim every group in result {
+    every member in group.members { member.problem.symptom == group.simplest.problem.symptom }
+      and group.causes == group.simplest.setup.conditions(plain_chunk)
+      and any failure in failures { identical(failure.simplest, group.simplest) }
+  }
+
+  // One bug isn't split in two.
+  claim every i in 0..result.size {
+    every j in 0..i {
+      result[i].simplest.problem.symptom != result[j].simplest.problem.symptom
+        or result[i].causes != result[j].causes
+    }
+  }
+
   var groups = List<Group>()
   for failure in failures {
     Failure { found, simplest } = failure
@@ -31,4 +51,12 @@ fn Group.add(edit self, failure: Failure, plain_chunk: ChunkSize) {
   if failure.simplest.setup.complexity(plain_chunk) < @simplest.setup.complexity(plain_chunk) {
     @simplest = failure.simplest
   }
+}
+
+pub spec fn stands_for(group: Group, failure: Failure, plain_chunk: ChunkSize) -> Bool {
+  any member in group.members { identical(member, failure.found) }
+    and group.simplest.problem.symptom == failure.found.problem.symptom
+    and group.causes == failure.simplest.setup.conditions(plain_chunk)
+    and group.simplest.setup.complexity(plain_chunk)
+      <= failure.simplest.setup.complexity(plain_chunk)
 }

@@ -17,6 +17,18 @@ pub type Report {
 }
 
 pub fn Report.new(take results: List<PresetResult>, plain_chunk: ChunkSize) -> Report {
+  // Every failure of a judged preset is in one of that preset's bugs.
+  claim every checked in results {
+    if checked.verdict is :judged(tally) {
+      every failure in tally.failures {
+        any bug in result.bugs {
+          identical(bug.preset, checked.preset)
+            and groups.stands_for(bug.group, failure, plain_chunk)
+        }
+      }
+    }
+  }
+
   var bugs = List<Bug>()
   for checked in results {
     :judged(tally) = checked.verdict else continue

@@ -1,3 +1,4 @@
+import ./audio { Frames }
 import ./ledger { Disagreement }
 import ./narrow { Finding }
 import ./session { Failure, Verdict }
@@ -86,4 +87,65 @@ test "a run is clean only if every preset was judged, and none failed" {
   clean = result_of("clean", :judged(Tally { matched: 1 }))
   expect Report([clean], 8).is_clean()
   expect not Report([clean, each(clicking(), crashing(), unrepeatable())], 8).is_clean()
+}
+
+// Few values, so that failures often share a symptom, a cause or both.
+type Heading = crash | drift | click
+
+table Cause | text: Str {
+  plain     | "even in plain playback"
+  chunks    | "caused by chunk size"
+  reload    | "caused by save and reload"
+  both      | "caused by chunk size + save and reload"
+}
+
+data Planted { in_hall: Bool, heading: Heading, cause: Cause }
+
+fn Planted.symptom(self) -> Symptom {
+  Symptom.from_name(@heading.name) else panic("it's a symptom")
+}
+
+fn Planted.preset(self) -> Text {
+  if @in_hall { "hall" } else { "warm" }
+}
+
+// The number makes the failure's setup unlike any other.
+fn Planted.failure(self, number: Frames) -> Failure {
+  problem = Problem { symptom: @symptom(), detail: "bad" }
+  simplest = Setup {
+    chunks: if @cause is :chunks | :both { [3] } else { [8] },
+    reloads: if @cause is :reload | :both { [0] } else { [] },
+  }
+
+  Failure {
+    found: Finding { setup: Setup { chunks: [3], reloads: [0, number] }, problem },
+    simplest: Finding { setup: simplest, problem },
+  }
+}
+
+test "each failure is printed once, under its own symptom, preset and cause" (
+  planted: List<Planted>,
+) {
+  var tallies = Map.of_pairs([("hall", Tally {}), ("warm", Tally {})]), expected = List<Text>()
+  for number, bug in planted {
+    tallies[bug.preset()].failures.push(bug.failure(number))
+    expected.push(
+      "{bug.symptom().title}: {bug.preset()}, {bug.cause.text}: "
+        + "chunks of 3; reload at 0; reload at {number} (bad)"
+    )
+  }
+
+  findings = Report(tallies.map((name, tally) => result_of(name, :judged(tally))), 8)
+  var headings = List<Text>(), title = "", printed = List<Text>()
+  for line in findings.text(findings.bugs.map(_ => "repeat")).lines() {
+    if not line.is_empty() and not line.starts_with(" ") { headings.push(line) }
+    if line.strip_prefix("  #") is some(rest) { title = rest.cut(' ').1 else "" }
+    if line.strip_prefix("    also: ") is some(member) {
+      printed.push("{headings[headings.size - 1]}: {title}: {member}")
+    }
+  }
+
+  expect printed.sorted() == expected.sorted()
+  expect Set.of(headings).size == headings.size
+  expect findings.is_clean() == planted.is_empty()
 }
