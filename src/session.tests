@@ -1,9 +1,15 @@
+import clock { FakeRandom }
 import io
+import json
+import sha256
 import sim
 import system { FakeDisk, FakeLog }
 import unix { FakeProcess }
+import ./audio { Audio }
+import ./compare { Render }
 import ./fake_effect { Activity, FakeEffect, Renders, plan_for }
 import ./renderer { Job, Renderer }
+import ./symptoms { Problem, Symptom }
 
 with Fs, Disk, FileInfo, FileControl = disk(),
   Log = FakeLog.new(),
@@ -116,4 +122,100 @@ test "two searches race for one reference and one simpler render" {
     and tally.failures.size == 2
     and tally.causes() == ["hang: chunks of 3"]
   expect Renders.jobs().size == 4
+}
+
+// An effect whose bugs follow no pattern. The seed gives each job a fate, and a time to take.
+data ArbitraryEffect { seed: u32 }
+
+// The last two only show in a job's second render, which only a reference has.
+type Fate = sound | crashes | hangs | clicks | crashes_later | clicks_later
+
+fn ArbitraryEffect.roll(self, job: Job) -> u8 { sha256.sha256("{@seed} {json.encode(job)}")[0] }
+
+fn ArbitraryEffect.fate(self, job: Job) -> Fate {
+  match (is_plain(job.chunks, job.reloads), @roll(job) % 16) {
+    (_, 0) => :crashes
+    (_, 1) => :hangs
+    (true, 2) => :crashes_later
+    (true, 3) => :clicks_later
+    (false, 2..=5) => :clicks
+    else => :sound
+  }
+}
+
+fn is_plain(chunks: [Int], reloads: [Int]) -> Bool { chunks == [8] and reloads.is_empty() }
+
+ArbitraryEffect is Renderer {
+  fn render(self, job: Job) -> Renderer.render {
+    is_later = Renders.jobs().has(job)
+    _ = Renders.start(job)
+    _ = tasks.sleep(1s * Int(@roll(job) / 16))
+    Renders.end()
+
+    // Each preset and each list of changes has its own level, so the wrong reference won't match.
+    level = F32(job.preset.size * 1000 + job.changes.sum(change => change.at))
+    var samples = List.filled(120, level)
+    fate = @fate(job)
+    if fate is :hangs { return :failed(Problem { symptom: :hang, detail: "" }) }
+    if fate is :crashes or (fate is :crashes_later and is_later) {
+      return :failed(Problem { symptom: :crash, detail: "" })
+    }
+
+    if fate is :clicks or (fate is :clicks_later and is_later) { samples[110] += 1.0 }
+    :rendered(Render { audio: Audio { rate: 1000, channels: 1, samples }, latency: 0 })
+  }
+}
+
+// Works out from the fates alone what should be said of a setup.
+fn ArbitraryEffect.expected(self, preset: Preset, setup: Setup) -> Text {
+  reference = Setup { chunks: [8], changes: setup.changes }
+  if setup != reference and @fate(Job(preset, reference)) is not :sound { return "canceled" }
+  match @fate(Job(preset, setup)) {
+    :sound => "matched"
+    :crashes | :crashes_later => "crash"
+    :hangs => "hang"
+    :clicks => "click"
+    :clicks_later => "unrepeatable"
+  }
+}
+
+fn ArbitraryEffect.check(self, plan: Plan, preset: Preset, verdict: Verdict) {
+  rendered = Renders.jobs().filter(job => job.preset == preset.name)
+  is_unrepeatable = plan.setups.any(setup => @expected(preset, setup) == "unrepeatable")
+    or rendered.any(job => @fate(job) is :clicks_later)
+  expect (verdict is :unrepeatable(_)) == is_unrepeatable
+  :judged(tally) = verdict else return
+
+  expect tally.matched == plan.setups.count(setup => @expected(preset, setup) == "matched")
+  expect tally.canceled == plan.setups.filter(setup => @expected(preset, setup) == "canceled")
+  failing = plan.setups.filter(setup => @expected(preset, setup) is not "matched" | "canceled")
+  expect tally.failures.first_items(failing.size).map(failure => failure.found.setup) == failing
+  for failure in tally.failures {
+    for finding in [failure.found, failure.simplest] {
+      expect finding.problem.symptom.name == @expected(preset, finding.setup)
+      expect rendered.has(Job(preset, finding.setup))
+    }
+  }
+
+  // No symptom that a render showed goes unreported, even if only narrowing met it.
+  for job in rendered {
+    seen =
+      @expected(preset, Setup { chunks: job.chunks, changes: job.changes, reloads: job.reloads })
+    expect seen == "matched"
+      or tally.failures.any(failure => failure.found.problem.symptom.name == seen)
+  }
+}
+
+// A generated Random may repeat one number forever, and then no temporary folder has a name of its
+// own.
+test "whichever renders fail, the verdicts are those of a plain model" (seed: u32, jobs: u8)
+    with Random = FakeRandom.new() {
+  set_time_limit(120s)
+  effect = ArbitraryEffect { seed }
+  plan = plan_for(["a", "bb"])
+  limit = Int(jobs) % 5 + 1
+  results = with Renderer = effect { run(plan, limit, "work") }
+  expect results.map(checked => checked.preset) == plan.presets
+  for checked in results { effect.check(plan, checked.preset, checked.verdict) }
+  expect Renders.most_at_once() <= limit
 }
