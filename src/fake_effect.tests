@@ -51,6 +51,8 @@ fn play(job: Job, number: Int) -> Renderer.render {
   if bugs.has("clicks") and job.chunks.has(3) { samples[3] += 0.25 }
   if bugs.has("forgets") and not job.reloads.is_empty() { samples.truncate(110) }
   if bugs.has("zips") and job.chunks.has(7) and mutes { samples[60] += 0.25 }
+  if bugs.has("nests") and job.changes.size == 4 { samples[9] = F32.nan() }
+  if bugs.has("nests") and job.changes.size == 2 { samples.clear() }
   if bugs.has("noisy") { samples[9] = F32(number) }
 
   // No setup in `plan_for` has just one change, so only narrowing can find these two.

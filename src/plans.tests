@@ -32,6 +32,20 @@ test "every combination is tried once" {
   ]
 }
 
+// Setups with one key would share a render, so one of them would never be tried.
+test "setups that differ in any one detail are all tried, each with a key of its own" {
+  plan = plan_of(
+    `{"reference_chunk": 8, "chunks": [[1, 2], [2, 1], [12], [1, 2, 2], [8, 1]],`
+      + `"reloads": [[1], [2], [1, 2], [12], [1, 1]], "changes": [`
+      + `[{"at": 1, "control": "a", "value": 1}], [{"at": 2, "control": "a", "value": 1}],`
+      + `[{"at": 1, "control": "A", "value": 1}], [{"at": 1, "control": "a", "value": 1.000000001}],`
+      + `[{"at": 1, "control": "a", "value": 1}, {"at": 1, "control": "a", "value": 2}],`
+      + `[{"at": 1, "control": "a", "value": 2}, {"at": 1, "control": "a", "value": 1}]]}`
+  )
+  expect Set.of(plan.setups.map(setup => setup.key())).size == 6 * 6 * 7
+  expect plan.setups.count(setup => setup.is_reference(8)) == 7
+}
+
 test "changes are put in time order, and ties keep the order they were written in" {
   plan = plan_of(
     `{"chunks": [], "reloads": [], "changes": [[{"at": 5, "control": "b", "value": 2},`

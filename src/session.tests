@@ -9,7 +9,8 @@ import ./audio { Audio }
 import ./compare { Render }
 import ./fake_effect { Activity, FakeEffect, Renders, plan_for }
 import ./renderer { Job, Renderer }
-import ./symptoms { Problem, Symptom }
+import ./setups { Change }
+import ./symptoms { Problem }
 
 with Fs, Disk, FileInfo, FileControl = disk(),
   Log = FakeLog.new(),
@@ -65,6 +66,16 @@ test "a symptom that only narrowing meets is reported" {
 
 test "references that disagree during narrowing withdraw the preset's failures" {
   expect verdict_of("zips lurks") is :unrepeatable(found) and found.mismatch.frame == 9
+}
+
+// Narrowing the four changes meets another symptom with two, and only that one's search tries one.
+test "so do references that disagree in the last search of all" {
+  changes = List.filled_by(4, at => Change { at, control: "gain", value: 1.0 })
+  setups: List<Setup> = [Setup { chunks: [8], changes }]
+  results = run(Plan { ..plan_for(["nests", "nests lurks"]), setups }, 3, "work")
+  expect results[0].verdict is :judged(tally)
+    and tally.failures.map(failure => failure.simplest.setup.changes.size) == [4, 2]
+  expect results[1].verdict is :unrepeatable(found) and found.setup.changes.size == 1
 }
 
 test "an unrepeatable preset doesn't affect the others" {

@@ -23,6 +23,8 @@ pub fn Setup.reference(self, plain_chunk: ChunkSize) -> Setup {
 }
 
 pub fn Setup.is_reference(self, plain_chunk: ChunkSize) -> Bool {
+  claim result == (@chunks == [plain_chunk] and @reloads.is_empty())
+
   @weight(:chunks, plain_chunk) == 0 and @reloads.is_empty()
 }
 
