@@ -21,6 +21,12 @@ test "the latency is found among whatever else is printed" {
   expect play(Script {}) == 0
 }
 
+test "a latency is only declared by a line of its own, on standard output" {
+  expect play(Script { steps: [:stdout("latency=2\nhost latency=9\n"), :stderr("latency=7\n")] })
+    == 2
+  expect play(Script { steps: [:stdout("latency=4294967295\n")] }) == 0xFFFF_FFFF
+}
+
 test "a latency that makes no sense is never taken as 0" {
   latency = each("-1", "1.5", "", "4294967296", "{"0".repeat(70)}5")
   expect play(Script { steps: [:stdout("latency={latency}\n")] }) fails Problem {

@@ -32,6 +32,12 @@ test "integers of every width have the same scale" {
   expect decode(file_of(mono_format(1, 32), [0, 0, 0, 0xC0])).samples == [-0.5]
 }
 
+test "an integer's lowest bit is kept" {
+  expect decode(file_of(mono_format(1, 16), [1, 0])).samples == [1.0 / 32_768.0]
+  expect decode(file_of(mono_format(1, 24), [1, 0, 0])).samples == [1.0 / 8_388_608.0]
+  expect decode(file_of(mono_format(1, 32), [0xFF; 4])).samples == [-1.0 / 2_147_483_648.0]
+}
+
 test "an extensible format is read by its subformat" {
   var format = mono_format(0xFFFE, 16)
   format.extend([22, 0, 16, 0, 4, 0, 0, 0, 1, 0])
