@@ -79,17 +79,23 @@ mkdir elsewhere
 contained 'mv "$2" "$3" elsewhere; rm -r "${3%/*}"; ln -s "$PWD/elsewhere" "${3%/*}"' \
   'it wrote no output file' --out swapped
 
-# A signal stops the renders, and gives no verdict.
+# SIGHUP, SIGINT and SIGTERM each stop the renders, and give no verdict. A job in the background may
+# start with a signal ignored, so Python undoes that.
 renderer 'echo $$ > pid; exec sleep 60'
-"$PROGRAM" --renderer ./render --plan plan.json > out 2> /dev/null &
-for _ in $(seq 300); do [ -s pid ] && break; sleep 0.1; done
-kill $!
-code=0
-wait $! || code=$?
-[ "$code" = 143 ]
-[ ! -s out ]
-nothing_is_left
+for number in 1 2 15; do
+  python3 -c "import os, signal, sys
+signal.signal($number, signal.SIG_DFL)
+os.execv(sys.argv[1], sys.argv[1:])" "$PROGRAM" --renderer ./render --plan plan.json > out 2> /dev/null &
+  for _ in $(seq 300); do [ -s pid ] && break; sleep 0.1; done
+  kill -$number $!
+  code=0
+  wait $! || code=$?
+  [ "$code" = $((128 + number)) ]
+  [ ! -s out ]
+  nothing_is_left
+done
 
+expect 0 'is a hang (60s by default)' --help
 expect 2 "can't run ./missing" --renderer ./missing
 expect 2 "plan.json isn't a WAV file" --renderer ./render --input plan.json
 expect 2 'in the plan' --renderer ./render --plan render
