@@ -19,6 +19,7 @@
 - Only the input and its tail are compared. Extra output is ignored, and a render that stops early counts as silent from there.
 - A reference fails if either of its renders crashes, hangs, stops early or has a sample that isn't finite. That failure is reported and narrowed like any other.
 - References that disagree during narrowing also make the preset unrepeatable. No more of its setups are then started.
+- If several of a preset's references disagree, the report names the first to finish.
 - A click is a difference that never lasts over 5 ms, and adds up to at most a quarter of the input's length.
 - A tail is missing if the render falls silent for good before the reference does, having matched until then or until the input ended.
 - Drift is an error that keeps growing, or a slip in time of up to 8,192 samples. A slip that's the same throughout is a wrong declared latency.

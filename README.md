@@ -53,10 +53,16 @@ It's started as `PROGRAM JOB.json INPUT.wav OUTPUT.wav`, several at a time. [dem
 4. Feed that many more samples of silence, write all of the output unshifted, at the input's rate and with its channels, and exit with 0. The output has to be a regular file, and not a link.
 
 ## What's proved, and what's tested
-Proved, for every input:
-- The comparison shifts each render by the latency that it's given, and by nothing else. It finds the exact first sample and channel that's beyond the tolerance, and finds none only if there's none. Naming the symptom can't drop or move that mismatch. Reading the latency and the WAV file, and printing the mismatch, are only tested.
-- A setup is only rendered for comparison once the reference with its own control changes has been accepted. Accepting one is only tested.
-- Narrowing keeps the symptom, and never gives a more complex setup. That it finds a simple one, and really rendered it, is only tested.
-- A preset's groups hold as many failures as were found. Which group each goes in is only tested.
+Each point says what's proved for every input, and then where that proof stops.
+- **Comparing.** Each render is shifted by the latency that was read from its renderer, and by nothing else. The comparison finds the exact first sample and channel that's beyond the tolerance, and finds none only if there's none. Naming the symptom can't drop or move that mismatch. An output with another rate or number of channels is never compared. Reading the latency and the WAV file, and printing the mismatch, are only tested.
+- **References.** One is accepted exactly when its job was rendered twice, both renders are whole and finite, and they agree to the end of the tail. If either crashes or hangs, it fails in that way. If they're whole and finite but differ, that's a disagreement, and one that's recorded is never forgotten. That the preset is then reported as unrepeatable is only tested.
+- **Trials.** Any other setup is only rendered once the reference with its own control changes has been accepted. It's only canceled if that reference wasn't, or if two of the preset's references disagreed. It matches exactly when it's within the plan's own tolerance, over the whole input and tail. Keeping the reference on disk meanwhile, and sharing outcomes between tasks, are only tested.
+- **Narrowing.** It keeps the symptom, and never gives a more complex setup. The setup that it gives was judged, and had just the problem that's given. That it finds a simple one, and that this verdict came from a render, are only tested.
+- **Grouping.** Each failure of a judged preset is in a group with that preset, its symptom and its causes. No group mixes symptoms, and a preset has only one for each symptom and causes. A group's simplest setup is one that narrowing gave, and none of its failures was narrowed further. Naming the causes, collecting every setup's result, printing the groups and saving their jobs are only tested.
 
-Also only tested: that an unrepeatable preset isn't judged, that a failed reference cancels nothing else, and that results don't depend on the order in which renders finish (in simulation); that crashes and hangs are contained (with real processes); and the rules of thumb that name symptoms.
+Also only tested:
+- In simulation and against a plain model: that every planned setup is counted, and that a judged preset's results don't depend on the order in which renders finish.
+- With real processes: that a crash, a hang, a changed input or a link for an output fails that render alone, that nothing is left running, that renders are given your input, and that `--jobs` of them run at once.
+- The rules of thumb that name symptoms.
+
+A renderer runs with your rights, and isn't in a sandbox. One that fills the disk or the memory, or reaches for other renders' files, can still spoil the run.
