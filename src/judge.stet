@@ -26,6 +26,10 @@ pub data Judge {
 }
 
 pub fn Judge.outcome(self, setup: Setup) -> Outcome {
+  // No trial is rendered by a way round `check_trial`.
+  claim never uses Renderer except [Judge.render_reference, Judge.check_trial]
+  claim before Judge.render_reference(_, rendered) { rendered.is_reference(@plan.plain_chunk) }
+
   if setup.is_reference(@plan.plain_chunk) { return @reference_outcome(setup) }
   ledger.once(setup, () => @check_trial(setup))
 }

@@ -52,6 +52,12 @@ pub Program is Renderer {
       render.audio.rate == @rate and render.audio.channels == @channels
     }
 
+    claim if result is :rendered(render) {
+      any Program.render_in(_, _, _, asked) returned made {
+        identical(asked, job) and identical(made, render)
+      }
+    }
+
     render = file_changes.with_temp_folder_in(@folder.path, (name, opened) => {
       @render_in("{@folder.path}/{name}", opened, job)
     }) catch e {

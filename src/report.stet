@@ -29,6 +29,15 @@ pub fn Report.new(take results: List<PresetResult>, plain_chunk: ChunkSize) -> R
     }
   }
 
+  // Every bug is a group of a judged preset, so an unrepeatable one has none.
+  claim every bug in result.bugs {
+    any checked in results {
+      identical(bug.preset, checked.preset)
+        and checked.verdict is :judged(tally)
+        and any group in groups.gather(tally.failures, plain_chunk) { identical(bug.group, group) }
+    }
+  }
+
   var bugs = List<Bug>()
   for checked in results {
     :judged(tally) = checked.verdict else continue
