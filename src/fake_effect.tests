@@ -43,6 +43,11 @@ fn play(job: Job, number: Int) -> Renderer.render {
   if bugs.has("vanishes") and job.chunks.has(3) { return :cannot_run("it's gone") }
   if bugs.has("crashes") and mutes { return :failed(Problem { symptom: :crash, detail: "boom" }) }
 
+  // No setup in `plan_for` has chunks of just 2, so only narrowing can find the simpler crash.
+  if bugs.has("trips") and job.chunks == if job.reloads.is_empty() { [2] } else { [5, 3, 2] } {
+    return :failed(Problem { symptom: :crash, detail: "tripped" })
+  }
+
   var samples = List.filled(120, F32(0.5))
   for change in job.changes {
     for edit sample in samples[change.at..] { sample = F32(0.5 * change.value) }

@@ -64,6 +64,11 @@ test "a symptom that only narrowing meets is reported" {
     == ["click: chunks of 7; gain=0 at 40", "invalid_samples: chunks of 8; gain=1 at 50"]
 }
 
+test "so is a simpler setup for a known symptom, that another symptom's search met" {
+  expect tally_of("trips clicks").causes()
+    == ["click: chunks of 3", "crash: chunks of 5, 3, 2; reload at 70", "crash: chunks of 2"]
+}
+
 test "references that disagree during narrowing withdraw the preset's failures" {
   expect verdict_of("zips lurks") is :unrepeatable(found) and found.mismatch.frame == 9
 }
