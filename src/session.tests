@@ -213,13 +213,24 @@ fn ArbitraryEffect.check(self, plan: Plan, preset: Preset, verdict: Verdict) {
     }
   }
 
-  // No symptom that a render showed goes unreported, even if only narrowing met it.
+  // Whatever went wrong in any render, even if only narrowing met it, the developer is given a
+  // setup with that symptom that asks no more of the host.
   for job in rendered {
-    seen =
-      @expected(preset, Setup { chunks: job.chunks, changes: job.changes, reloads: job.reloads })
-    expect seen == "matched"
-      or tally.failures.any(failure => failure.found.problem.symptom.name == seen)
+    setup = Setup { chunks: job.chunks, changes: job.changes, reloads: job.reloads }
+    seen = @expected(preset, setup)
+    expect seen == "matched" or tally.failures.any(failure => {
+      failure.simplest.problem.symptom.name == seen and asks_no_more(failure.simplest.setup, setup)
+    })
   }
+}
+
+fn asks_no_more(given: Setup, other: Setup) -> Bool {
+  (ours, theirs) = (demands(given), demands(other))
+  ours.sum() <= theirs.sum() and [0, 1, 2].all(kind => ours[kind] == 0 or theirs[kind] > 0)
+}
+
+fn demands(setup: Setup) -> List<Int> {
+  [if setup.chunks == [8] { 0 } else { setup.chunks.size }, setup.changes.size, setup.reloads.size]
 }
 
 // A generated Random may repeat one number forever, and then no temporary folder has a name of its
