@@ -12,7 +12,7 @@
 3. If two reference renders disagree, that preset is reported as unrepeatable and isn't judged.
 4. A failed reference cancels only the comparisons that need it.
 5. A render that crashes, hangs or spoils its own files costs me that render alone, and nothing is left running.
-6. The simplest setup that I'm given was really rendered, and showed the same symptom.
+6. The simplest setup that I'm given was really rendered, and showed the same symptom. No simpler one that showed it is kept from me.
 7. Every planned render that fails is in the report under its symptom, in whatever order the renders finish.
 
 ## Other rules
@@ -25,7 +25,7 @@
 - Drift is an error that keeps growing, or a slip in time of up to 8,192 samples. A slip that's the same throughout is a wrong declared latency.
 - Narrowing only leaves things out, or goes back to the reference's chunk size. It never invents a size or moves an event.
 - Narrowing follows one symptom, so a bug whose symptom varies with the setup is listed under each.
-- A failure that's met only while narrowing is reported if its symptom is new for that preset.
+- A failure that's met only while narrowing is reported too, and counted as "failed", unless the preset already has a setup with that symptom that's as simple and needs no other condition.
 - Apart from references, each setup is rendered once, so a crash that strikes at random may be blamed on its setup.
 - Each planned reference counts as one setup in "matched" or "failed".
 - A render that changes its input is listed under "Unusable output", unless it also crashes or hangs. The repeat lines share the run's one `input.wav`, so repeating such a render by hand changes that.

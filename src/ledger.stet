@@ -1,6 +1,7 @@
 // What's known about one preset so far. Its tasks share this, so that no setup is rendered twice.
 import tasks
 import ./compare { Mismatch }
+import ./narrow { Finding }
 import ./setups { Setup }
 import ./symptoms { Problem }
 
@@ -15,13 +16,14 @@ pub data Disagreement { setup: Setup, mismatch: Mismatch }
 pub type Ledger {
   begun: Set<Text> = Set(),
   outcomes: Map<Text, Outcome> = Map(),
+  failed: List<Finding> = [],  // in the order that they finished
   first_disagreement: Disagreement? = none,
 }
   claim if @first_disagreement is none {
     every _, outcome in @outcomes { outcome is not :disagreed(_) }
   }
 
-pub shared port Known = Ledger { begin, record, outcome, disagreement }
+pub shared port Known = Ledger { begin, record, outcome, findings, disagreement }
 
 const recorded = tasks.Notify.new()
 
@@ -39,12 +41,15 @@ fn Ledger.record(edit self, setup: Setup, outcome: Outcome) {
     @first_disagreement = Disagreement { setup, mismatch }
   }
 
+  if outcome is :failed(problem) { @failed.push(Finding { setup, problem }) }
   key = setup.key()
   @outcomes[key] = outcome
   recorded.derive_from_text(key).wake_all()
 }
 
 fn Ledger.outcome(self, key: Str) -> Outcome? { @outcomes.get(key) }
+
+pub fn Ledger.findings(self) -> List<Finding> { @failed }
 
 pub fn Ledger.disagreement(self) -> Disagreement? { @first_disagreement }
 

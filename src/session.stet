@@ -7,7 +7,7 @@ import ./judge { Judge, Slots }
 import ./ledger { Disagreement, Known, Ledger, Outcome }
 import ./narrow { Finding }
 import ./plans { Plan, Preset }
-import ./setups { Setup }
+import ./setups { ChunkSize, Setup }
 
 pub data PresetResult { preset: Preset, verdict: Verdict }
 
@@ -34,20 +34,17 @@ pub fn run(plan: Plan, jobs: Size, scratch: Path) -> List<PresetResult> {
   }
 }
 
-// `strays` has the first finding of each symptom that narrowing met on its way.
-type Checked = matched | canceled(Setup) | failed(Failure, strays: List<Finding>)
+type Checked = matched | canceled(Setup) | failed(Failure)
 
 fn check_preset(referee: Judge) -> Verdict {
-  var tally = Tally {}, strays = Deque<Finding>()
+  var tally = Tally {}
   for checked in tasks.map(referee.plan.setups, setup => check_setup(referee, setup)) {
-    tally.add(checked, edit strays)
+    tally.add(checked)
   }
 
-  // A simpler render may show a symptom that no planned one did.
-  while strays.pop_front() is some(stray) {
-    if not tally.failures.any(failure => failure.found.problem.symptom == stray.problem.symptom) {
-      tally.add(check_setup(referee, stray.setup), edit strays)
-    }
+  // While following one symptom, a search may meet another that's new, or has a simpler setup.
+  while tally.unexplained(Known.findings(), referee.plan.plain_chunk) is some(setup) {
+    tally.add(check_setup(referee, setup))
   }
 
   // This has to come last, since narrowing renders references too.
@@ -58,27 +55,35 @@ fn check_preset(referee: Judge) -> Verdict {
   }
 }
 
-fn Tally.add(edit self, checked: Checked, edit strays: Deque<Finding>) {
+fn Tally.add(edit self, checked: Checked) {
   match checked {
     :matched => @matched += 1
     :canceled(setup) => @canceled.push(setup)
-    :failed(failure, met) => {
-      @failures.push(failure)
-      for stray in met { strays.push_back(stray) }
-    }
+    :failed(failure) => @failures.push(failure)
   }
+}
+
+// Returns the simplest setup that failed in a way that no failure so far accounts for. The choice
+// doesn't depend on the order of `findings`.
+fn Tally.unexplained(self, findings: [Finding], plain_chunk: ChunkSize) -> Setup? {
+  left = findings.filter(finding => not @failures.any(failure => {
+    failure.simplest.problem.symptom == finding.problem.symptom
+      and failure.simplest.setup.is_as_plain_as(finding.setup, plain_chunk)
+  }))
+
+  left.min_by(finding => (finding.setup.complexity(plain_chunk), finding.setup.key()))?.setup
 }
 
 fn check_setup(referee: Judge, setup: Setup) -> Checked {
   // A setup that fails is never counted as anything else.
-  claim if succeeds and result is not :failed(_, _) {
+  claim if succeeds and result is not :failed(_) {
     every Judge.outcome(_, _) returned answer { answer is not :failed(_) }
   }
 
   claim if succeeds and result is :matched { was_judged(setup, :matched) }
 
   // Both setups of a failure were really judged, and had just the problems that it gives.
-  claim if succeeds and result is :failed(failure, _) {
+  claim if succeeds and result is :failed(failure) {
     identical(failure.found.setup, setup)
       and was_judged(setup, :failed(failure.found.problem))
       and was_judged(failure.simplest.setup, :failed(failure.simplest.problem))
@@ -87,25 +92,16 @@ fn check_setup(referee: Judge, setup: Setup) -> Checked {
   match referee.outcome(setup) {
     :matched => :matched
     :canceled | :disagreed(_) => :canceled(setup)
-    :failed(problem) => isolate(referee, Finding { setup, problem })
+    :failed(problem) => :failed(isolate(referee, Finding { setup, problem }))
   }
 }
 
-fn isolate(referee: Judge, found: Finding) -> Checked {
-  var strays = List<Finding>()
-  plain_chunk = referee.plan.plain_chunk
-  simplest = narrow.simplest(found, plain_chunk, setup => {
-    for rendered in [setup.reference(plain_chunk), setup] {
-      :failed(problem) = referee.outcome(rendered) else continue
-      if not strays.any(stray => stray.problem.symptom == problem.symptom) {
-        strays.push(Finding { setup: rendered, problem })
-      }
-    }
-
+fn isolate(referee: Judge, found: Finding) -> Failure {
+  simplest = narrow.simplest(found, referee.plan.plain_chunk, setup => {
     if referee.outcome(setup) is :failed(problem) { problem } else { none }
   })
 
-  :failed(Failure { found, simplest }, strays)
+  Failure { found, simplest }
 }
 
 spec fn was_judged(setup: Setup, outcome: Outcome) -> Bool {

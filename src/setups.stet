@@ -46,6 +46,13 @@ pub fn Setup.conditions(self, plain_chunk: ChunkSize) -> List<Condition> {
   Condition.all.filter(condition => @weight(condition, plain_chunk) > 0)
 }
 
+// Whether it has no condition that `other` lacks, and is at least as simple.
+pub fn Setup.is_as_plain_as(self, other: Setup, plain_chunk: ChunkSize) -> Bool {
+  @complexity(plain_chunk) <= other.complexity(plain_chunk) and Condition.all.all(condition => {
+    @weight(condition, plain_chunk) == 0 or other.weight(condition, plain_chunk) > 0
+  })
+}
+
 // Identifies a setup in a Map, and breaks ties in a sort.
 pub fn Setup.key(self) -> Text { json.encode(self) }
 
