@@ -28,4 +28,16 @@ SHELL
   grep -qF "$2" out || { echo "after '$1', expected '$2', but got: $(cat out)"; exit 1; }
 )
 
-paused 'echo latency=0' '2 matched, 0 failed'
+# Whatever a render does meanwhile, it's judged as if there had been no pause. It may end, wait for
+# its prints to be read, or stand still too, as when a whole container is frozen.
+cases=
+for meanwhile in ':' 'seq 100000' 'until [ -e resumed ]; do sleep 0.05; done; sleep 0.2'; do
+  paused "$meanwhile" '2 matched, 0 failed' & cases="$cases $!"
+  paused "$meanwhile; echo latency=5" '5 samples early' & cases="$cases $!"
+  paused "$meanwhile; exit 4" 'exited with code 4' & cases="$cases $!"
+  paused "$meanwhile; sleep 60" 'still running after 4s' & cases="$cases $!"
+done
+
+code=0
+for case in $cases; do wait "$case" || code=1; done
+exit $code
