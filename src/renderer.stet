@@ -150,28 +150,42 @@ fn run(command: Command, timeout: Duration) -> Frames {
   }
 
   var scanner = LatencyScanner {}
-  ended = exec.run_streaming(
-    command,
-    options,
-    timeout: timeout,
-    on_output: chunk => scanner.add(chunk),
-  ) catch e {
-    e.result
-  }
+  (ended, is_overdue) = tasks.race(
+    () => exec.run_streaming(command, options, on_output: chunk => scanner.add(chunk)) catch e {
+      e.result
+    },
+    () => wait_out(timeout),
+  )
 
   match ended.status {
     :exited(0) => scanner.finish()
     :exited(code) => fail crash("exited with code {code}", ended.error)
     :killed(signal) => fail crash("killed by {signal_name(signal)}", ended.error)
-    :timed_out => fail Problem { symptom: :hang, detail: "still running after {timeout}" }
-    :needs_terminal => fail Problem { symptom: :hang, detail: "waiting for the terminal" }
+    :canceled | :failed(:canceled) if is_overdue => fail hang("still running after {timeout}")
+    :needs_terminal => fail hang("waiting for the terminal")
     :not_runnable => fail NotStarted { reason: "it isn't a program" }
     :failed(cause) => fail NotStarted { reason: "{cause}" }
     :canceled => fail NotStarted { reason: "the run was interrupted" }
-    :too_large => panic("streamed output has no limit")
+    :timed_out | :too_large => panic("the run was given no limits")
   }
 }
 
+const tick = 50ms
+
+// Returns false if it's canceled first. It counts ticks and doesn't read the clock, so that a
+// render isn't charged for a stretch in which this program was paused, or too busy to read its
+// prints.
+fn wait_out(timeout: Duration) -> Bool {
+  var left = timeout
+  while left > 0s {
+    if tasks.sleep(min(left, tick)) is not :woke { return false }
+    left -= tick
+  }
+
+  true
+}
+
+fn hang(detail: Str) -> Problem { Problem { symptom: :hang, detail } }
 fn bad_output(detail: Str) -> Problem { Problem { symptom: :bad_output, detail } }
 
 // The last line of standard error usually says why.

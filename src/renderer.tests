@@ -52,6 +52,11 @@ test "a hang is killed, even if it ignores signals" {
   expect Exec.signals.has(:kill)
 }
 
+test "a render gets all of its time, and no more" {
+  expect play(Script { steps: [:sleep(9990ms), :stdout("latency=3")] }) == 3
+  expect play(Script { steps: [:sleep(10010ms)] }) fails Problem { symptom: :hang, .. }
+}
+
 test "a renderer that can't start isn't blamed on the effect" {
   expect play(Script { runnable: false }) fails NotStarted { .. }
 }
