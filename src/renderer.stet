@@ -84,7 +84,9 @@ fn Program.render_in(self, folder: Path, opened: io.Folder, job: Job) -> Render 
   // The sound is passed on as it was read, with the delay that this render declared.
   claim if succeeds {
     any read_output(_) returned sound { identical(result.audio, sound) }
-      and any run(_, timeout) returned latency { timeout == @timeout and result.latency == latency }
+      and any run(_, timeout, _) returned latency {
+        timeout == @timeout and result.latency == latency
+      }
   }
 
   job_file: Path = "{folder}/job.json"
@@ -93,8 +95,9 @@ fn Program.render_in(self, folder: Path, opened: io.Folder, job: Job) -> Render 
   io.save(job_file, json.encode(job), durable: false)
   io.save(input, @input, durable: false)
   program = @name.setting()
-  latency =
-    run("{program} {any_argument(job_file)} {any_argument(input)} {any_argument(output)}", @timeout)
+  command: Command =
+    "{program} {any_argument(job_file)} {any_argument(input)} {any_argument(output)}"
+  latency = run(command, @timeout, opened)
 
   sound = read_output(opened)
   if not is_input_intact(opened, @input) { fail bad_output("it changed its input file") }
@@ -142,7 +145,7 @@ table renderers_fault(reason: system.FsError) -> Str? {
 }
 
 // Runs the renderer to its end, and returns the latency that it declared.
-fn run(command: Command, timeout: Duration) -> Frames {
+fn run(command: Command, timeout: Duration, folder: io.Folder) -> Frames {
   options = exec.Start {
     group: :tree(0s),  // Whatever it starts ends with it.
     // It may crash hundreds of times.
@@ -150,18 +153,18 @@ fn run(command: Command, timeout: Duration) -> Frames {
   }
 
   var scanner = LatencyScanner {}
-  (ended, is_overdue) = tasks.race(
+  (ended, overrun) = tasks.race(
     () => exec.run_streaming(command, options, on_output: chunk => scanner.add(chunk)) catch e {
       e.result
     },
-    () => wait_out(timeout),
+    () => watch(timeout, folder),
   )
 
   match ended.status {
     :exited(0) => scanner.finish()
     :exited(code) => fail crash("exited with code {code}", ended.error)
     :killed(signal) => fail crash("killed by {signal_name(signal)}", ended.error)
-    :canceled | :failed(:canceled) if is_overdue => fail hang("still running after {timeout}")
+    :canceled | :failed(:canceled) if overrun is some(problem) => fail problem
     :needs_terminal => fail hang("waiting for the terminal")
     :not_runnable => fail NotStarted { reason: "it isn't a program" }
     :failed(cause) => fail NotStarted { reason: "{cause}" }
@@ -172,17 +175,29 @@ fn run(command: Command, timeout: Duration) -> Frames {
 
 const tick = 50ms
 
-// Returns false if it's canceled first. It counts ticks and doesn't read the clock, so that a
-// render isn't charged for a stretch in which this program was paused, or too busy to read its
-// prints.
-fn wait_out(timeout: Duration) -> Bool {
-  var left = timeout
+// Waits until a render has to be stopped, and says why. Returns none if it's canceled first.
+fn watch(timeout: Duration, folder: io.Folder) -> Problem? {
+  var left = timeout, last_look = Clock.monotonic()
   while left > 0s {
-    if tasks.sleep(min(left, tick)) is not :woke { return false }
-    left -= tick
+    if tasks.sleep(min(left, tick)) is not :woke { return none }
+    if has_oversized_file(folder) { return bad_output(oversized) }
+
+    // A longer gap means that this program was paused, or too busy to read the render's prints.
+    // That isn't charged to the render.
+    now = Clock.monotonic()
+    left -= min(now - last_look, tick * 2)
+    last_look = now
   }
 
-  true
+  hang("still running after {timeout}")
+}
+
+const oversized = "it wrote more than a WAV file can hold"
+
+fn has_oversized_file(folder: io.Folder) -> Bool {
+  // The renderer is free to change its folder meanwhile. What it leaves is judged once it ends.
+  entries = folder.list() catch _ { return false }
+  entries.any(entry => entry.stat.size > wav.max_file_bytes)
 }
 
 fn hang(detail: Str) -> Problem { Problem { symptom: :hang, detail } }

@@ -9,7 +9,7 @@ with Exec, Scripts = FakeExec.new(),
 
 fn play(script: Script) -> Frames {
   Exec.register("effect", script)
-  run("effect", 10s)
+  run("effect", 10s, io.Folder.open_or_create("work"))
 }
 
 test "the latency is found among whatever else is printed" {
