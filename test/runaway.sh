@@ -23,3 +23,18 @@ for NAME in output.wav output.wav.part input.wav .log; do
   grep -qF 'it wrote more than a WAV file can hold' out
   [ "$(ls -A "runs-$NAME/run-1" | wc -l)" -eq 3 ]  # the input, and the bug's two jobs
 done
+
+# This one matches, and then writes 400 MB too much. It notes how much the run has on disk.
+cat > render <<'PYTHON'
+#!/usr/bin/env python3
+import pathlib, shutil, struct, sys
+shutil.copy(sys.argv[2], sys.argv[3])
+kept = sum(file.stat().st_size for file in pathlib.Path("excess").rglob("*") if file.is_file())
+pathlib.Path("kept").write_text(str(kept))
+with open(sys.argv[3], "r+b") as output:
+    output.truncate(44 + 400_000_000)
+    output.seek(40)
+    output.write(struct.pack("<I", 400_000_000))
+PYTHON
+expect 0 '3 matched, 0 failed' --renderer ./render --plan plan.json --jobs 1 --out excess
+[ "$(cat kept)" -lt 10000000 ] || { echo "the run kept $(cat kept) bytes"; exit 1; }
