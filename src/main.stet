@@ -54,16 +54,14 @@ fn read_plan(file: cli.File?, input: Audio) -> Plan {
 fn prepare(options: Options) -> (Plan, Program) {
   sound = read_input(options.input)
   plan = read_plan(options.plan, sound)
-  (rate, channels) = (sound.rate, sound.channels)
-  input = wav.encode(sound.padded_to(plan.standard.frames)) catch e {
+  (rate, channels, frames) = (sound.rate, sound.channels, plan.standard.frames)
+  input = wav.encode(sound.padded_to(frames)) catch e {
     fail CannotRun { message: "the input {e.message}" }
   }
 
   folder = RunFolder.create(options.out?.path() else "samesound-out", input)
-  (
-    plan,
-    Program { name: options.renderer, timeout: options.timeout, folder, input, rate, channels },
-  )
+  (name, timeout) = (options.renderer, options.timeout)
+  (plan, Program { name, timeout, folder, input, rate, channels, frames })
 }
 
 // Saves a bug's simplest job beside its reference's, and returns the shell line that renders it.

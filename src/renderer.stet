@@ -43,6 +43,7 @@ pub data Program {
   // The input's format, which every output has to have.
   rate: Rate,
   channels: Channels,
+  frames: Frames,  // how many are compared
 }
 
 pub Program is Renderer {
@@ -51,6 +52,9 @@ pub Program is Renderer {
     claim if result is :rendered(render) {
       render.audio.rate == @rate and render.audio.channels == @channels
     }
+
+    // However much the renderer wrote, no more is held than a comparison can use.
+    claim if result is :rendered(render) { render.audio.frames() <= @frames + render.latency }
 
     claim if result is :rendered(render) {
       any Program.render_in(_, _, _, asked) returned made {
