@@ -87,7 +87,9 @@ const output_name = "output.wav"
 fn Program.render_in(self, folder: Path, opened: io.Folder, job: Job) -> Render {
   // The sound is passed on as it was read, with the delay that this render declared.
   claim if succeeds {
-    any read_output(_) returned sound { identical(result.audio, sound) }
+    any read_output(_, wanted) returned sound {
+      wanted == @frames + result.latency and identical(result.audio, sound)
+    }
       and any run(_, timeout, _) returned latency {
         timeout == @timeout and result.latency == latency
       }
@@ -103,7 +105,7 @@ fn Program.render_in(self, folder: Path, opened: io.Folder, job: Job) -> Render 
     "{program} {any_argument(job_file)} {any_argument(input)} {any_argument(output)}"
   latency = run(command, @timeout, opened)
 
-  sound = read_output(opened)
+  sound = read_output(opened, @frames + latency)
   if not is_input_intact(opened, @input) { fail bad_output("it changed its input file") }
   if sound.rate != @rate or sound.channels != @channels {
     fail bad_output(
@@ -114,12 +116,18 @@ fn Program.render_in(self, folder: Path, opened: io.Folder, job: Job) -> Render 
   Render { audio: sound, latency }
 }
 
-fn read_output(folder: io.Folder) -> Audio {
-  file = folder.read(output_name, wav.max_file_bytes) catch e {
-    fail bad_output(renderers_fault(e.reason) else fail e)
-  }
+fn read_output(folder: io.Folder, max_frames: Size) -> Audio {
+  claim if succeeds { result.frames() <= max_frames }
 
-  wav.decode(file) catch wav.Invalid(e) { fail bad_output("its output {e.message}") }
+  file = folder.open(output_name) catch e { fail bad_output(renderers_fault(e.reason) else fail e) }
+
+  file_size = file.size()
+  if file_size > wav.max_file_bytes { fail bad_output(oversized) }
+  wav.decode_start(file_size, max_frames, (at, size) => {
+    file.read_exact(at, size) else fail file.error(:changed)
+  }) catch wav.Invalid(e) {
+    fail bad_output("its output {e.message}")
+  }
 }
 
 fn is_input_intact(folder: io.Folder, original: [u8]) -> Bool {
@@ -141,11 +149,11 @@ fn is_input_intact(folder: io.Folder, original: [u8]) -> Bool {
 // Says what the renderer did to make its file unreadable. Any other reason is trouble with the
 // machine, which mustn't be blamed on the effect.
 table renderers_fault(reason: system.FsError) -> Str? {
-  :missing                              => "it wrote no output file"
-  :link                                 => "its output is a link"
-  :denied                               => "its output may not be read"
-  :is_folder or :not_file or :too_large => "its output isn't a WAV file"
-  else                                  => none
+  :missing                => "it wrote no output file"
+  :link                   => "its output is a link"
+  :denied                 => "its output may not be read"
+  :is_folder or :not_file => "its output isn't a WAV file"
+  else                    => none
 }
 
 // Runs the renderer to its end, and returns the latency that it declared.

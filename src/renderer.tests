@@ -71,12 +71,12 @@ fn folder_with_output() -> io.Folder {
 test "an output that the renderer locked is its own fault" {
   folder = folder_with_output()
   file_details.chmod("work/output.wav", 0)
-  expect read_output(folder) fails Problem { detail: "its output may not be read", .. }
+  expect read_output(folder, 2) fails Problem { detail: "its output may not be read", .. }
 }
 
 test "a failing disk isn't blamed on the effect" {
   folder = folder_with_output()
-  sound = simulate(() => read_output(folder)) catch e {
+  sound = simulate(() => read_output(folder, 2)) catch e {
     expect e is io.Error(_)
     return
   }

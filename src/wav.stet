@@ -25,24 +25,49 @@ table Encoding | width: Int {
 
 data Format { encoding: Encoding, channels: Channels, rate: Rate }
 
+fn Format.frame_bytes(self) -> Int { @encoding.width * @channels }
+
 pub fn decode(file: [u8]) -> Audio {
-  if not file.starts_with("RIFF") or file.size < 12 or file[8..12] != "WAVE" {
+  decode_start(file.size, file.size, (at, size) => copy file[at..at + size])
+}
+
+// Decodes the first `max_frames` of a file, and reads none of its other samples. `read` is given a
+// position and a size, which are within the file.
+pub fn decode_start<E>(
+  file_size: Size,
+  max_frames: Size,
+  read: fn(Size, Size) -> List<u8> fails E,
+) -> Audio {
+  claim if succeeds { result.frames() <= max_frames }
+
+  header = read(0, min(file_size, 12))
+  if not header.starts_with("RIFF") or header.size < 12 or header[8..12] != "WAVE" {
     fail Invalid.not_wav
   }
 
   var format: Format? = none, at = 12
   loop {
-    size = Int(file.le32(at + 4) else fail Invalid.cut_short)
-    body = file.slice(at + 8, at + 8 + size) else fail Invalid.cut_short
-    name = file[at..at + 4]
-    if name == "fmt " { format = decode_format(body) }
-    if name == "data" {
-      return decode_samples(body, format else fail Invalid.bad_format)
+    if at > file_size - 8 { fail Invalid.cut_short }
+    section = read(at, 8)
+    size = Int(section.le32(4) else fail Invalid.cut_short)
+    at += 8
+
+    // A file that was never filled in would otherwise be read as millions of empty sections.
+    if size > file_size - at or section.le32(0) == 0 { fail Invalid.cut_short }
+    if section.starts_with("fmt ") { format = decode_format(read(at, min(size, format_bytes))) }
+    if section.starts_with("data") {
+      found = format else fail Invalid.bad_format
+      if size % found.frame_bytes() != 0 { fail Invalid.cut_short }
+      frames = min(size / found.frame_bytes(), max_frames)
+      return decode_samples(read(at, frames * found.frame_bytes()), frames, found)
     }
 
-    at += 8 + size + size % 2  // Each section is padded to an even size.
+    at += size + size % 2  // Each section is padded to an even size.
   }
 }
+
+// The size of the longest format, which is the extensible one.
+const format_bytes = 40
 
 fn decode_format(body: [u8]) -> Format {
   var tag = body.le16(0) else fail Invalid.bad_format
@@ -65,10 +90,9 @@ table encoding_of(tag: Int, bits: Int) -> Encoding? {
   _               | _  => none
 }
 
-fn decode_samples(body: [u8], format: Format) -> Audio {
+fn decode_samples(body: [u8], frames: Size, format: Format) -> Audio {
   width = format.encoding.width
-  if body.size % (width * format.channels) != 0 { fail Invalid.cut_short }
-  samples = List.filled_by(body.size / width, index => {
+  samples = List.filled_by(frames * format.channels, index => {
     decode_sample(body[index * width..(index + 1) * width], format.encoding)
   })
 

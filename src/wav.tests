@@ -63,3 +63,27 @@ test "a damaged file is refused, or has whole frames" (at: u8, byte: u8) {
   sound = decode(file) catch Invalid(_) { return }
   expect sound.frames() * sound.channels == sound.samples.size
 }
+
+test "the start of a file is read exactly, and none of its other samples" (
+  frames: List<(i8, i8)>,
+  wanted: u8,
+) {
+  samples = frames.flat_map(((left, right)) => [F32(left), F32(right)])
+  file = encode(Audio { rate: 8000, channels: 2, samples })
+  var bytes_read = 0
+  sound = decode_start(file.size, wanted, (at, size) => {
+    bytes_read += size
+    copy file[at..at + size]
+  })
+
+  expect sound.samples == samples.first_items(2 * Int(wanted))
+  expect bytes_read == 44 + 4 * sound.samples.size
+}
+
+test "a file of zeros is refused without being read through" {
+  start = "RIFF____WAVE"
+  expect decode_start(4_000_000_000, 10, (at, size) => {
+    expect at <= start.size
+    if at == 0 { copy start.bytes } else { List.filled(size, u8(0)) }
+  }) fails :cut_short
+}
