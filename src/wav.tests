@@ -52,6 +52,16 @@ test "a bad file says what's wrong with it" {
   expect decode(file_of(mono_format(1, 16), [0, 0, 0])) fails :cut_short
 }
 
+test "a recording whose length was never filled in isn't taken for an empty one" {
+  expect decode(file_of(mono_format(1, 16), []) + [0, 0x40, 0, 0x80]) fails Invalid(_)
+}
+
+test "24-bit samples in four bytes each aren't read three bytes at a time" {
+  var format = mono_format(1, 24)
+  format[12] = 4
+  expect decode(file_of(format, [0, 0, 0x40, 0, 0, 0, 0x40, 0, 0, 0, 0x40, 0])) fails Invalid(_)
+}
+
 test "a file that's cut off anywhere is refused" {
   file = file_of(mono_format(1, 16), [1, 2, 3, 4])
   expect decode(file[..each(12..file.size)]) fails :cut_short
