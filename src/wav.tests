@@ -62,6 +62,24 @@ test "24-bit samples in four bytes each aren't read three bytes at a time" {
   expect decode(file_of(format, [0, 0, 0x40, 0, 0, 0, 0x40, 0, 0, 0, 0x40, 0])) fails Invalid(_)
 }
 
+test "however a file is laid out, it's read with the frames that it holds, or refused" {
+  (tag, bits) = each((u16(1), u16(16)), (u16(1), u16(24)), (u16(1), u16(32)), (u16(3), u16(32)))
+  (channels, padding, frames) = (each(1..=3), each(0..=4), each(1, 2, 3, 6, 12))
+  has_length = each(true, false)
+  frame_bytes = channels * (Int(bits) / 8 + padding)
+  var format = mono_format(tag, bits)
+  format[2] = u8(channels)
+  format[12] = u8(frame_bytes)
+  samples = List.filled(frames * frame_bytes, u8(0x10))
+  file = if has_length { file_of(format, samples) } else { file_of(format, []) + samples }
+  sound = decode(file) catch Invalid(_) {
+    expect padding > 0 or not has_length
+    return
+  }
+
+  expect sound.frames() == frames and sound.channels == channels
+}
+
 test "a file that's cut off anywhere is refused" {
   file = file_of(mono_format(1, 16), [1, 2, 3, 4])
   expect decode(file[..each(12..file.size)]) fails :cut_short
