@@ -31,5 +31,6 @@
 - A render that changes its input is listed under "Unusable output", unless it also crashes or hangs. The repeat lines share the run's one `input.wav`, so repeating such a render by hand changes that.
 - Time in which the command is paused, as by Ctrl-Z, doesn't count toward a render's timeout.
 - A render is stopped once a file in its own folder passes 4 GB, the most that a WAV file holds, and is listed under "Unusable output".
+- A WAV file is refused if its samples are padded, as with 24 bits in four bytes, or if its header gives their length as 0 and more follows.
 - If a renderer prints several `latency=` lines, the last one counts.
 - A signal, or a renderer that can't be started, ends the run with no report.

@@ -13,6 +13,8 @@ pub table Invalid | message: Str {
   cut_short       | "is cut short"
   bad_format      | "has a missing or damaged format"
   unsupported     | "isn't 16-, 24- or 32-bit PCM, or 32-bit float"
+  unfinished      | "has no length in its header, as if it was never closed"
+  padded          | "has padding between its samples"
   too_large       | "is too large for a WAV file of floats"
 }
 
@@ -57,6 +59,7 @@ pub fn decode_start<E>(
     if section.starts_with("fmt ") { format = decode_format(read(at, min(size, format_bytes))) }
     if section.starts_with("data") {
       found = format else fail Invalid.bad_format
+      if size == 0 and at < file_size { fail Invalid.unfinished }
       if size % found.frame_bytes() != 0 { fail Invalid.cut_short }
       frames = min(size / found.frame_bytes(), max_frames)
       return decode_samples(read(at, frames * found.frame_bytes()), frames, found)
@@ -74,12 +77,17 @@ fn decode_format(body: [u8]) -> Format {
   if tag == extensible_tag { tag = body.le16(24) else fail Invalid.bad_format }
   channels = body.le16(2) else fail Invalid.bad_format
   rate = body.le32(4) else fail Invalid.bad_format
+  frame_bytes = body.le16(12) else fail Invalid.bad_format
   bits = body.le16(14) else fail Invalid.bad_format
-  Format {
+  format = Format {
     encoding: encoding_of(tag, bits) else fail Invalid.unsupported,
     channels: Channels.of(channels) else fail Invalid.bad_format,
     rate: Rate.of(rate) else fail Invalid.bad_format,
   }
+
+  // Writers disagree on which end of a sample the padding goes, so it can't just be skipped.
+  if frame_bytes > format.frame_bytes() { fail Invalid.padded }
+  format
 }
 
 table encoding_of(tag: Int, bits: Int) -> Encoding? {

@@ -43,7 +43,8 @@ contained 'ln -sf /nowhere "$3"' 'its output is a link'
 contained 'rm "$3"; ln -s output.wav "$3"' 'its output is a link'
 [ -s outside.wav ]  # Cleaning up doesn't follow a link either.
 contained 'rm -r "$(dirname "$3")"' 'it wrote no output file'
-contained 'printf "\001" | dd of="$3" bs=1 seek=22 conv=notrunc' 'has 1 channel at 48000 Hz'
+contained 'printf "\001" | dd of="$3" bs=1 seek=22 conv=notrunc
+  printf "\004" | dd of="$3" bs=1 seek=32 conv=notrunc' 'has 1 channel at 48000 Hz'
 contained 'printf "\104\254" | dd of="$3" bs=1 seek=24 conv=notrunc' 'has 2 channels at 44100 Hz'
 contained 'printf "\000\167\001" | dd of="$3" bs=1 seek=24 conv=notrunc' '2 channels at 96000 Hz'
 contained 'printf "\004" | dd of="$3" bs=1 seek=22 conv=notrunc' 'has 4 channels at 48000 Hz'
