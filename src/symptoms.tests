@@ -1,3 +1,4 @@
+import math { tau }
 import random
 import ./audio { Audio }
 
@@ -11,6 +12,9 @@ fn noise() -> List<F32> {
     F32(if rng.below(2) == 0 { level } else { -level })
   })
 }
+
+// As with 440 Hz at 48 kHz, its samples repeat exactly after 11 periods, which is 1,200 frames.
+fn tone(frame: Int) -> F32 { F32(0.5 * (tau * F64(frame * 11 % 1200) / 1200.0).sin()) }
 
 fn mono(samples: [F32]) -> Render {
   Render { audio: Audio { rate: 8000, channels: 1, samples }, latency: 0 }
@@ -63,6 +67,12 @@ test "an undeclared delay is measured, but never excused" {
   late = problem_with((frame, _) => sound.get(frame - 64) else 0.0)
   expect late.gist() == (:wrong_latency, 0) and late.detail == "64 samples late"
   expect problem_with((frame, _) => sound.get(frame + 1) else 0.0).detail == "1 sample early"
+}
+
+test "an undeclared delay of several periods of a steady tone isn't taken for drift" {
+  sound = List.filled_by(6000, frame => if frame < 4000 { tone(frame) } else { 0.0 })
+  trial = List.filled(1500, F32(0.0)) + sound
+  expect diagnose(mono(sound), mono(trial), standard)?.detail == "1,500 samples late"
 }
 
 test "NaN, silence and a change of level each have their own heading" {
