@@ -70,9 +70,46 @@ test "an undeclared delay is measured, but never excused" {
 }
 
 test "an undeclared delay of several periods of a steady tone isn't taken for drift" {
-  sound = List.filled_by(6000, frame => if frame < 4000 { tone(frame) } else { 0.0 })
+  sound = Sound.steady.samples(has_tail: true)
   trial = List.filled(1500, F32(0.0)) + sound
   expect diagnose(mono(sound), mono(trial), standard)?.detail == "1,500 samples late"
+}
+
+type Sound = hiss | steady | struck | swelling
+
+// Without a tail, it's still sounding when the comparison ends.
+fn Sound.samples(self, has_tail: Bool) -> List<F32> {
+  hiss = noise()
+  List.filled_by(6000, frame => match self {
+    _ if has_tail and frame >= 4000 => 0.0
+    :hiss => hiss[frame]
+    :steady => tone(frame)
+    :struck => hiss[frame] * F32(0.999.powi(frame))
+    :swelling => hiss[frame] * F32(0.999.powi(6000 - frame))
+  })
+}
+
+test "whatever the sound, a slip that's the same throughout is a wrong latency of that size" {
+  sound = each(Sound.all).samples(each(true, false))
+  (slip, detail) = each(
+    (1, "1 sample late"),
+    (-1, "1 sample early"),
+    (64, "64 samples late"),
+    (-64, "64 samples early"),
+    (1500, "1,500 samples late"),
+    (-1500, "1,500 samples early"),
+  )
+  trial = List.filled_by(6000, frame => sound.get(frame - slip) else 0.0)
+  expect diagnose(mono(sound), mono(trial), standard) is some(problem)
+    and (problem.symptom, problem.detail) == (:wrong_latency, detail)
+}
+
+test "whatever the sound, one wrong sample is a click, though a slip would hide it" {
+  sound = each(each(Sound.all).samples(each(true, false)), List.filled(6000, F32(0.0)))
+  frame = each(0, 20, 3000, 5980, 5999)
+  var trial = copy sound
+  trial[frame] += 0.25
+  expect diagnose(mono(sound), mono(trial), standard)?.gist() == (:click, frame)
 }
 
 test "NaN, silence and a change of level each have their own heading" {
