@@ -80,10 +80,15 @@ fn Pair.classify(self) -> (Symptom, Text) {
     return (:missing_tail, "silent from sample {survey.trial_end}")
   }
 
-  if @slip_at(survey.loudest) is some(slip) {
-    offset = "{slip.abs().with_noun("sample")} {if slip > 0 { "late" } else { "early" }}"
-    if @matches_with(slip) { return (:wrong_latency, offset) }
-    return (:drift, "{offset} by sample {survey.loudest}")
+  // The probe measures a slip most exactly, but a tone or an end of the render can mislead it.
+  probed = @slip_at(survey.loudest)
+  if probed is some(slip) and @misfit(slip, near: @first) is none {
+    return (:wrong_latency, describe_slip(slip))
+  }
+
+  if @constant_slip(survey) is some(slip) { return (:wrong_latency, describe_slip(slip)) }
+  if probed is some(slip) {
+    return (:drift, "{describe_slip(slip)} by sample {survey.loudest}")
   }
 
   peak = "off by up to {(20.0 * survey.peak.log10()).to_fixed(1)} dBFS"
@@ -91,6 +96,10 @@ fn Pair.classify(self) -> (Symptom, Text) {
   is_sparse = survey.count * 4 <= @standard.tail_start
   if is_brief and is_sparse { return (:click, peak) }
   (if @error_keeps_growing() { :drift } else { :other }, peak)
+}
+
+fn describe_slip(slip: Int) -> Text {
+  "{slip.abs().with_noun("sample")} {if slip > 0 { "late" } else { "early" }}"
 }
 
 data Survey {
@@ -161,15 +170,37 @@ fn Pair.slip_at(self, frame: Int) -> Int? {
   best
 }
 
-// Whether the renders would match wherever they overlap, if the trial were `slip` frames earlier.
-fn Pair.matches_with(self, slip: Int) -> Bool {
-  for frame in max(slip, 0)..@standard.frames + min(slip, 0) {
-    for channel in 0..@reference.audio.channels {
-      if not @standard.allows(@error(frame, channel, slip)) { return false }
+// Returns the smallest slip that makes the renders match wherever they overlap.
+fn Pair.constant_slip(self, survey: Survey) -> Int? {
+  // A slip explains nothing if it just pushes every difference, or all the sound, off the end.
+  most_late = min(survey.last, survey.trial_end - 1)
+  most_early = min(@standard.frames - @first, survey.reference_end) - 1
+  least_overlap = min(probe_frames, @standard.frames / 2)
+
+  // Wrong slips tend to fail at about the same place, so each search starts where the last ended.
+  var near = @first
+  for distance in 1..=min(largest_slip, @standard.frames - least_overlap) {
+    for slip in [distance, -distance] {
+      if -most_early <= slip <= most_late { near = @misfit(slip, near) else return slip }
     }
   }
 
-  true
+  none
+}
+
+// Returns the frame closest to `near` at which the renders would overlap and differ, if the trial
+// were `slip` frames earlier.
+fn Pair.misfit(self, slip: Int, near: Int) -> Int? {
+  for distance in 0..@standard.frames {
+    for frame in [near + distance, near - distance] {
+      if not (max(slip, 0) <= frame < @standard.frames + min(slip, 0)) { continue }
+      for channel in 0..@reference.audio.channels {
+        if not @standard.allows(@error(frame, channel, slip)) { return frame }
+      }
+    }
+  }
+
+  none
 }
 
 // Whether the error grows against the sound's own level, in each quarter of the time from the first
