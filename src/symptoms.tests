@@ -104,6 +104,12 @@ test "whatever the sound, a slip that's the same throughout is a wrong latency o
     and (problem.symptom, problem.detail) == (:wrong_latency, detail)
 }
 
+test "a sample that's dropped from a sound that's dying away is drift" {
+  sound = Sound.struck.samples(has_tail: true)
+  trial = sound[..1000] + sound[1001..]
+  expect diagnose(mono(sound), mono(trial), standard)?.gist() == (:drift, 1000)
+}
+
 test "whatever the sound, one wrong sample is a click, though a slip would hide it" {
   sound = each(each(Sound.all).samples(each(true, false)), List.filled(6000, F32(0.0)))
   frame = each(0, 20, 3000, 5980, 5999)
