@@ -110,6 +110,17 @@ test "a sample that's dropped from a sound that's dying away is drift" {
   expect diagnose(mono(sound), mono(trial), standard)?.gist() == (:drift, 1000)
 }
 
+test "whatever the sound, a slip that starts partway through is drift of that size" {
+  sound = each(Sound.all).samples(each(true, false))
+  at = each(700, 1000, 3000)
+  (slip, detail) = each((1, "1 sample late"), (-1, "1 sample early"), (20, "20 samples late"))
+  trial =
+    List.filled_by(6000, frame => sound.get(if frame < at { frame } else { frame - slip }) else 0.0)
+  expect diagnose(mono(sound), mono(trial), standard) is some(problem)
+    and problem.symptom is :drift
+    and problem.detail.starts_with(detail)
+}
+
 test "whatever the sound, one wrong sample is a click, though a slip would hide it" {
   sound = each(each(Sound.all).samples(each(true, false)), List.filled(6000, F32(0.0)))
   frame = each(0, 20, 3000, 5980, 5999)
