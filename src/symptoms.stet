@@ -104,6 +104,7 @@ fn describe_slip(slip: Int) -> Text {
 
 data Survey {
   has_invalid: Bool = false,
+  trial_start: Int? = none,  // where it's first heard
   // Where each render falls silent for good.
   reference_end: Int = 0,
   trial_end: Int = 0,
@@ -124,7 +125,11 @@ fn Pair.survey(self) -> Survey {
       actual = @trial.heard(frame, channel)
       if not actual.is_finite() { return Survey { ..survey, has_invalid: true } }
       if not @standard.allows(expected) { survey.reference_end = frame + 1 }
-      if not @standard.allows(actual) { survey.trial_end = frame + 1 }
+      if not @standard.allows(actual) {
+        survey.trial_start = survey.trial_start else frame
+        survey.trial_end = frame + 1
+      }
+
       error = max(error, (actual - expected).abs())
       level = max(level, actual.abs())
     }
@@ -148,16 +153,23 @@ fn Pair.survey(self) -> Survey {
   survey
 }
 
-// Returns how many frames late the trial is around `frame`, if that explains nearly all of the
-// difference there.
+// Returns how many frames late the trial is around `frame`. The slip may begin close by, or the
+// render may end, so the stretches on either side are tried too.
 fn Pair.slip_at(self, frame: Int) -> Int? {
-  from = frame - probe_frames / 2
-  to = from + probe_frames
+  for from in [frame - probe_frames / 2, frame, frame + 1 - probe_frames] {
+    if @slip_in(from, from + probe_frames) is some(slip) { return slip }
+  }
+
+  none
+}
+
+// Returns a slip that explains nearly all of the difference in a stretch.
+fn Pair.slip_in(self, from: Int, to: Int) -> Int? {
   var best: Int? = none
   var least = min(@error_energy(from, to), energy(@trial, from, to)) / 10.0
 
   // A steady tone matches once in every period, so the smallest slips are tried first.
-  for distance in 1..=largest_slip {
+  for distance in 1..=min(largest_slip, @standard.frames) {
     for slip in [distance, -distance] {
       error = @error_energy(from, to, slip, give_up_at: least)
       if error < least {
@@ -172,8 +184,9 @@ fn Pair.slip_at(self, frame: Int) -> Int? {
 
 // Returns the smallest slip that makes the renders match wherever they overlap.
 fn Pair.constant_slip(self, survey: Survey) -> Int? {
-  // A slip explains nothing if it just pushes every difference, or all the sound, off the end.
-  most_late = min(survey.last, survey.trial_end - 1)
+  // A slip explains nothing if it just pushes every difference, or all the sound, off the end. And
+  // a render that's late throughout is silent until its delay has passed.
+  most_late = min(survey.last, survey.trial_start else 0)
   most_early = min(@standard.frames - @first, survey.reference_end) - 1
   least_overlap = min(probe_frames, @standard.frames / 2)
 
