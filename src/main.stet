@@ -31,7 +31,7 @@ Options is cli.Cli {
   renderer as "--renderer PROGRAM", out as "--out FOLDER", jobs as "-j --jobs"
 }
 
-type Jobs = Int where it >= 1
+type Jobs = Int where 1 <= it <= 1 << 56  // A semaphore can count no higher.
 type Timeout = Duration where it > 0s, "must be more than 0s"
 
 const all_matched: u8 = 0

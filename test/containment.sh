@@ -103,5 +103,6 @@ expect 2 'in the plan' --renderer ./render --plan render
 expect 2 'no such file' --renderer ./render --plan missing.json
 expect 2 'jobs' --renderer ./render --jobs 0
 expect 2 'jobs' --renderer ./render --jobs 9223372036854775807
+expect 2 "can't run" --renderer ./missing --jobs 72057594037927936  # the most that's allowed
 echo '{"tail": 4000000000}' > plan.json
 expect 2 'too long for a WAV file' --renderer ./render --plan plan.json
