@@ -30,6 +30,10 @@ pub fn Judge.outcome(self, setup: Setup) -> Outcome {
   claim never uses Renderer except [Judge.render_reference, Judge.check_trial]
   claim before Judge.render_reference(_, rendered) { rendered.is_reference(@plan.plain_chunk) }
 
+  // What's rendered is the setup that was asked about, and that setup's own reference.
+  claim before Judge.check_trial(_, tried) { identical(tried, setup) }
+  claim before Judge.render_reference(_, rendered) { identical(rendered.changes, setup.changes) }
+
   if setup.is_reference(@plan.plain_chunk) { return @reference_outcome(setup) }
   ledger.once(setup, () => @check_trial(setup))
 }

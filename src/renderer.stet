@@ -26,6 +26,13 @@ pub data Job is Json {
 }
 
 pub fn Job.new(preset: Preset, setup: Setup) -> Job {
+  // The claims on rendering rely on this, since they name a job by calling this function.
+  claim identical(
+    Setup { chunks: result.chunks, changes: result.changes, reloads: result.reloads },
+    setup,
+  )
+  claim result.preset == preset.name and identical(result.controls, preset.controls)
+
   Setup { chunks, changes, reloads } = setup
   Job { preset: preset.name, controls: preset.controls, chunks, changes, reloads }
 }
@@ -85,6 +92,8 @@ const output_name = "output.wav"
 // Each render has its own copy of the input, so that it can't spoil another's. Once the renderer
 // has run, `folder` may lead anywhere, so its files are read through `opened`.
 fn Program.render_in(self, folder: Path, opened: io.Folder, job: Job) -> Render {
+  claim before json.encode<Job>(written) { identical(written, job) }
+
   // The sound is passed on as it was read, with the delay that this render declared.
   claim if succeeds {
     any read_output(_, wanted) returned sound {
