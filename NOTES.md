@@ -5,10 +5,15 @@
 - **What is a render with control changes compared with?** The changes are meant to alter the sound, so its reference has the same changes, in plain chunks and with no reloads. A preset therefore has one reference for each list of changes.
 - **How equal is "the same"?** Within a tolerance, so that rounding isn't a failure. A plan may set it to 0.
 - **Are an unrepeatable preset's crashes reported?** No. "Isn't judged" is taken to cover them too.
+- **Should renderers be fenced in?** They aren't. One that damages another render's files ends the run, nothing limits its memory, and each may write 4 GB to a file before it's stopped. A sandbox or lower limits would also get in the way of some honest renderers.
+- **Should narrowing have a budget?** It has none, and keeps each reference on disk until its preset ends. A crash that needs 129 of 500 control changes takes about 1,400 renders and 460 references, which would be some 50 GB for five minutes of stereo. A budget would give less simple setups.
+- **Should an input that's empty, silent or has NaN in it be refused?** It's played as it is, since it may be meant. So a silent one can pass a broken effect, and an effect that passes NaN on is blamed for it.
+- **Do the last bits of 32-bit PCM matter?** Samples are rounded to 32-bit floats, so at a tolerance of 0 such an output can differ by up to 0.00000006 and still pass. Keeping them would double the memory for sound.
+- **Should a crash be rendered again before it's blamed on its setup?** Apart from references, each setup is rendered once, so a crash that strikes at random may be given a cause that it doesn't have.
 
 ## Rules that must always hold
 1. My render is shifted by the delay that my effect declares, and by nothing else.
-2. Every mismatch names its exact first sample, and a render that differs never passes.
+2. Every mismatch names its exact first sample, and a render that differs never passes (but see the question on 32-bit PCM).
 3. If two reference renders disagree, that preset is reported as unrepeatable and isn't judged.
 4. A failed reference cancels only the comparisons that need it.
 5. A render that crashes, hangs or spoils its own files costs me that render alone, and nothing is left running.
@@ -22,15 +27,15 @@
 - If several of a preset's references disagree, the report names the first to finish.
 - A click is a difference that never lasts over 5 ms, and adds up to at most a quarter of the input's length.
 - A tail is missing if the render falls silent for good before the reference does, having matched until then or until the input ended.
-- Drift is an error that keeps growing, or a slip in time of up to 8,192 samples. A slip that's the same throughout is a wrong declared latency.
+- Drift is an error that keeps growing, or a slip in time of up to 8,192 samples. A slip that's the same throughout is a wrong declared latency. An undeclared delay that the reference has too isn't noticed.
 - Narrowing only leaves things out, or goes back to the reference's chunk size. It never invents a size or moves an event.
 - Narrowing follows one symptom, so a bug whose symptom varies with the setup is listed under each.
 - A failure that's met only while narrowing is reported too, and counted as "failed", unless the preset already has a setup with that symptom that's as simple and needs no other condition.
-- Apart from references, each setup is rendered once, so a crash that strikes at random may be blamed on its setup.
 - Each planned reference counts as one setup in "matched" or "failed".
 - A render that changes its input is listed under "Unusable output", unless it also crashes or hangs. The repeat lines share the run's one `input.wav`, so repeating such a render by hand changes that.
 - Time in which the command is paused, as by Ctrl-Z, doesn't count toward a render's timeout.
 - A render is stopped once a file in its own folder passes 4 GB, the most that a WAV file holds, and is listed under "Unusable output".
 - A WAV file is refused if its samples are padded, as with 24 bits in four bytes, or if its header gives their length as 0 and more follows.
 - If a renderer prints several `latency=` lines, the last one counts.
+- A renderer that replaces its own folder with a link or a file leaves that entry in `run-N`, with a warning.
 - A signal, or a renderer that can't be started, ends the run with no report.

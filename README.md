@@ -21,7 +21,7 @@ Samples count from 0, after the declared latency is taken off. Channels count fr
 | `--renderer PROGRAM` | your program that hosts the effect | required |
 | `--plan FILE` | what to try | the defaults below |
 | `--input FILE` | a WAV file: 16-, 24- or 32-bit PCM, or 32-bit float | a second of sweep and noise, 48 kHz stereo |
-| `--out FOLDER` | gets a new `run-N`, with the input, and each bug's job beside its reference's | `samesound-out` |
+| `--out FOLDER` | gets a new `run-N`, with the input, and each bug's job beside its reference's. The renderer can't be inside it | `samesound-out` |
 | `--jobs N` | renders at once | one for each core |
 | `--timeout TIME` | a render that takes longer is a hang | `60s` |
 
@@ -54,15 +54,15 @@ It's started as `PROGRAM JOB.json INPUT.wav OUTPUT.wav`, several at a time. [dem
 
 ## What's proved, and what's tested
 Each point says what's proved for every input, and then where that proof stops.
-- **Comparing.** Each render is shifted by the latency that was read from its renderer, and by nothing else. The comparison finds the exact first sample and channel that's beyond the tolerance, and finds none only if there's none. Naming the symptom can't drop or move that mismatch. An output with another rate or number of channels is never compared. Reading the latency and the WAV file, and printing the mismatch, are only tested.
+- **Comparing.** Each render is shifted by the latency that was read from its renderer, and by nothing else. The comparison finds the exact first sample and channel that's beyond the tolerance, and finds none only if there's none. Naming the symptom can't drop or move that mismatch. An output with another rate or number of channels is never compared, and no more of one is held than can be compared. Reading the latency and the WAV file, and printing the mismatch, are only tested.
 - **References.** One is accepted exactly when its job was rendered twice, both renders are whole and finite, and they agree to the end of the tail. If either crashes or hangs, it fails in that way. If they're whole and finite but differ, that's a disagreement, and one that's recorded is never forgotten. That the preset is then reported as unrepeatable is only tested.
-- **Trials.** Any other setup is only rendered once the reference with its own control changes has been accepted. It's only canceled if that reference wasn't, or if two of the preset's references disagreed. It matches exactly when it's within the plan's own tolerance, over the whole input and tail. Keeping the reference on disk meanwhile, and sharing outcomes between tasks, are only tested.
+- **Trials.** Any other setup is rendered just as it was asked for, and never before the reference with its own control changes has been accepted. It's only canceled if that reference wasn't, or if two of the preset's references disagreed. It matches exactly when it's within the plan's own tolerance, over the whole input and tail. Saving the job's file, keeping the reference on disk meanwhile, and sharing outcomes between tasks, are only tested.
 - **Narrowing.** It keeps the symptom, and never gives a more complex setup. The setup that it gives was judged, and had just the problem that's given. That it finds a simple one, and that this verdict came from a render, are only tested.
 - **Grouping.** Each failure of a judged preset is in a group with that preset, its symptom and its causes. No group mixes symptoms, and a preset has only one for each symptom and causes. A group's simplest setup is one that narrowing gave, and none of its failures was narrowed further. Naming the causes, collecting every setup's result, printing the groups and saving their jobs are only tested.
 
 Also only tested:
-- In simulation and against a plain model: that every planned setup is counted, and that a judged preset's results don't depend on the order in which renders finish.
-- With real processes: that a crash, a hang, a changed input or a link for an output fails that render alone, that nothing is left running, that renders are given your input, and that `--jobs` of them run at once.
-- The rules of thumb that name symptoms.
+- In simulation and against a plain model: that every planned setup is counted, that no simpler failure is left out of the report, and that a judged preset's results don't depend on the order in which renders finish.
+- With real processes: that a crash, a hang, a file that keeps growing, a changed input or a link for an output fails that render alone, that nothing is left running, that a pause isn't taken for a hang, that renders are given your input, and that `--jobs` of them run at once.
+- The rules of thumb that name symptoms, and the exit code.
 
-A renderer runs with your rights, and isn't in a sandbox. One that fills the disk or the memory, or reaches for other renders' files, can still spoil the run.
+A renderer runs with your rights, and isn't in a sandbox. It's stopped if a file in its own folder passes 4 GB. One that fills the disk in another way, uses up the memory or reaches for other renders' files can still spoil the run.
