@@ -1,19 +1,12 @@
 # Notes
 
 ## Open questions
-- **How is an outside render launched?** SPEC.md names no plug-in format. So the developer supplies a small program that hosts the effect, and README.md gives its protocol.
-- **What is a render with control changes compared with?** The changes are meant to alter the sound, so its reference has the same changes, in plain chunks and with no reloads. A preset therefore has one reference for each list of changes.
-- **How equal is "the same"?** Within a tolerance, so that rounding isn't a failure. A plan may set it to 0.
-- **Are an unrepeatable preset's crashes reported?** No. "Isn't judged" is taken to cover them too.
-- **Should renderers be fenced in?** They aren't. One that damages another render's files ends the run, nothing limits its memory, and each may write 4 GB to a file before it's stopped. A sandbox or lower limits would also get in the way of some honest renderers.
-- **Should narrowing have a budget?** It has none, and keeps each reference on disk until its preset ends. A crash that needs 129 of 500 control changes takes about 1,400 renders and 460 references, which would be some 50 GB for five minutes of stereo. A budget would give less simple setups.
 - **Should an input that's empty, silent or has NaN in it be refused?** It's played as it is, since it may be meant. So a silent one can pass a broken effect, and an effect that passes NaN on is blamed for it.
-- **Do the last bits of 32-bit PCM matter?** Samples are rounded to 32-bit floats, so at a tolerance of 0 such an output can differ by up to 0.00000006 and still pass. Keeping them would double the memory for sound.
 - **Should a crash be rendered again before it's blamed on its setup?** Apart from references, each setup is rendered once, so a crash that strikes at random may be given a cause that it doesn't have.
 
 ## Rules that must always hold
 1. My render is shifted by the delay that my effect declares, and by nothing else.
-2. Every mismatch names its exact first sample, and a render that differs never passes (but see the question on 32-bit PCM).
+2. Every mismatch names its exact first sample, and a render that differs never passes (32-bit PCM is compared after rounding).
 3. If two reference renders disagree, that preset is reported as unrepeatable and isn't judged.
 4. A failed reference cancels only the comparisons that need it.
 5. A render that crashes, hangs or spoils its own files costs me that render alone, and nothing is left running.
@@ -22,13 +15,16 @@
 
 ## Other rules
 - Only the input and its tail are compared. Extra output is ignored, and a render that stops early counts as silent from there.
+- Samples are rounded to 32-bit floats, so at a tolerance of 0, 32-bit PCM can differ by up to 0.00000006 and still pass.
 - A reference fails if either of its renders crashes, hangs, stops early or has a sample that isn't finite. That failure is reported and narrowed like any other.
 - References that disagree during narrowing also make the preset unrepeatable. No more of its setups are then started.
+- An unrepeatable preset's crashes aren't reported either.
 - If several of a preset's references disagree, the report names the first to finish.
 - A click is a difference that never lasts over 5 ms, and adds up to at most a quarter of the input's length.
 - A tail is missing if the render falls silent for good before the reference does, having matched until then or until the input ended.
 - Drift is an error that keeps growing, or a slip in time of up to 8,192 samples. A slip that's the same throughout is a wrong declared latency. An undeclared delay that the reference has too isn't noticed.
 - Narrowing only leaves things out, or goes back to the reference's chunk size. It never invents a size or moves an event.
+- Narrowing has no budget, and keeps each reference on disk until its preset ends.
 - Narrowing follows one symptom, so a bug whose symptom varies with the setup is listed under each.
 - A failure that's met only while narrowing is reported too, and counted as "failed", unless the preset already has a setup with that symptom that's as simple and needs no other condition.
 - Each planned reference counts as one setup in "matched" or "failed".
