@@ -1,0 +1,59 @@
+// These run the real main on a simulated machine, where the renderer `false` always exits with 1.
+import exec { Script }
+import server/scenarios { CommandResult, run_command }
+
+with scenarios
+
+// Returns how the command ended. One that's refused must have rendered nothing and made no folder.
+fn run_on(arguments: Str, name: Str, contents: [u8]) -> CommandResult {
+  var ended = CommandResult {}
+  scenarios.run(main, autostart: false, files: [(name, contents)], () => {
+    Exec.register("false", Script { code: 1 })
+    ended = run_command("--renderer false {arguments}")
+    is_refused = ended.exit_code == 2
+    expect Exec.calls.is_empty() == is_refused
+    expect io.exists("samesound-out") != is_refused
+  })
+
+  ended
+}
+
+fn run_with_input(file: [u8]) -> CommandResult { run_on("--input in.wav", "in.wav", file) }
+
+fn refused(reason: Str) -> CommandResult {
+  CommandResult { exit_code: 2, stderr: "samesound: in.wav {reason}\n" }
+}
+
+fn crashed(canceled: Int = 11) -> CommandResult {
+  stdout = """
+    Crash
+      #1 default, even in plain playback
+        simplest: chunks of 512
+          exited with code 1
+          repeat: false samesound-out/run-1/bug-1.json samesound-out/run-1/input.wav samesound-out/run-1/bug-1.wav
+
+    Presets
+      default: 0 matched, 1 failed
+        {canceled} canceled, since this reference failed: chunks of 512
+
+    """
+  CommandResult { exit_code: 1, stdout }
+}
+
+// A WAV file of 16-bit stereo.
+fn pcm(samples: [u16]) -> List<u8> {
+  var file = concat(["RIFF", u32(36 + 2 * samples.size).le_bytes(), "WAVEfmt "])
+  file.extend([16, 0, 0, 0, 1, 0, 2, 0, 0x40, 0x1F, 0, 0, 0, 0x7D, 0, 0, 4, 0, 16, 0])
+  file.extend("data")
+  file.put_le32(u32(2 * samples.size))
+  for sample in samples { file.put_le16(sample) }
+  file
+}
+
+test "an input with no samples, or only zeros, is refused" {
+  expect run_with_input(pcm(List.filled(each(0, 8), u16(0)))) == refused("has no sound in it")
+}
+
+test "one sample that isn't zero is enough" {
+  expect run_with_input(pcm([0, 0, 0, 0, 0, 0, 0, 1])) == crashed()
+}
