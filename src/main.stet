@@ -52,6 +52,11 @@ fn read_plan(file: cli.File?, input: Audio) -> Plan {
 
 // Reads the plan, and makes the input that every render will be given a copy of.
 fn prepare(options: Options) -> (Plan, Program) {
+  // The developer's input only reaches a renderer if there's something to hear in it.
+  claim before wav.encode(played) {
+    options.input is none or any sample in played.samples { sample != 0.0 }
+  }
+
   sound = read_input(options.input)
   plan = read_plan(options.plan, sound)
   (rate, channels, frames) = (sound.rate, sound.channels, plan.standard.frames)

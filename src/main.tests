@@ -57,3 +57,29 @@ test "an input with no samples, or only zeros, is refused" {
 test "one sample that isn't zero is enough" {
   expect run_with_input(pcm([0, 0, 0, 0, 0, 0, 0, 1])) == crashed()
 }
+
+// As the bits of a float.
+table Sample | bits: u32 {
+  zero       | 0
+  minus_zero | 0x8000_0000
+  faintest   | 1
+  negative   | 0xBF00_0000
+  loudest    | 0x7F7F_FFFF
+}
+
+type Few = Int where 1 <= it <= 3
+
+// The silence on either side puts the samples anywhere in the file, and in any channel.
+test "an input is played exactly when it's fit to judge an effect by" (
+  lead: u8,
+  drawn: List<Sample>,
+  trail: u8,
+  channels: Few,
+) {
+  var samples = List.filled(lead, Sample.zero) + drawn + List.filled(trail, Sample.zero)
+  samples.grow_to(samples.size.round_up(channels), :zero)
+  floats = samples.map(sample => F32.from_bits(sample.bits))
+  is_silent = drawn.all(sample => sample is :zero | :minus_zero)
+  expect run_with_input(wav.encode(Audio { rate: 10, channels, samples: floats }))
+    == if is_silent { refused("has no sound in it") } else { crashed() }
+}
