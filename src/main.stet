@@ -40,9 +40,16 @@ const could_not_finish: u8 = 2
 
 fn read_input(file: cli.File?) -> Audio {
   named = file else return test_signal.generate()
-  wav.decode(io.read(named.path())) catch wav.Invalid(e) {
+  sound = wav.decode(io.read(named.path())) catch wav.Invalid(e) {
     fail CannotRun { message: "{named.text()} {e.message}" }
   }
+
+  // Even a broken effect can get silence right.
+  if sound.samples.all(sample => sample == 0.0) {
+    fail CannotRun { message: "{named.text()} has no sound in it" }
+  }
+
+  sound
 }
 
 fn read_plan(file: cli.File?, input: Audio) -> Plan {
