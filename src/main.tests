@@ -58,6 +58,12 @@ test "one sample that isn't zero is enough" {
   expect run_with_input(pcm([0, 0, 0, 0, 0, 0, 0, 1])) == crashed()
 }
 
+test "an input that isn't finite is refused, at the first such sample" {
+  nan = F32.from_bits(0x7F80_C200)
+  sound = Audio { rate: 16_384, channels: 2, samples: [0.5, 0.5, 0.5, nan, nan, 0.5] }
+  expect run_with_input(wav.encode(sound)) == refused("isn't finite at sample 1, channel 2")
+}
+
 // As the bits of a float.
 table Sample | bits: u32 {
   zero       | 0
