@@ -64,6 +64,11 @@ fn prepare(options: Options) -> (Plan, Program) {
     options.input is none or any sample in played.samples { sample != 0.0 }
   }
 
+  // Nor is an effect ever given a sample of it that it would be blamed for passing on.
+  claim before wav.encode(played) {
+    options.input is none or every sample in played.samples { sample.is_finite() }
+  }
+
   sound = read_input(options.input)
   plan = read_plan(options.plan, sound)
   (rate, channels, frames) = (sound.rate, sound.channels, plan.standard.frames)

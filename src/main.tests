@@ -65,12 +65,15 @@ test "an input that isn't finite is refused, at the first such sample" {
 }
 
 // As the bits of a float.
-table Sample | bits: u32 {
-  zero       | 0
-  minus_zero | 0x8000_0000
-  faintest   | 1
-  negative   | 0xBF00_0000
-  loudest    | 0x7F7F_FFFF
+table Sample     | bits: u32 {
+  zero           | 0
+  minus_zero     | 0x8000_0000
+  faintest       | 1
+  negative       | 0xBF00_0000
+  loudest        | 0x7F7F_FFFF
+  infinity       | 0x7F80_0000
+  minus_infinity | 0xFF80_0000
+  nan            | 0x7FC0_0000
 }
 
 type Few = Int where 1 <= it <= 3
@@ -85,7 +88,19 @@ test "an input is played exactly when it's fit to judge an effect by" (
   var samples = List.filled(lead, Sample.zero) + drawn + List.filled(trail, Sample.zero)
   samples.grow_to(samples.size.round_up(channels), :zero)
   floats = samples.map(sample => F32.from_bits(sample.bits))
-  is_silent = drawn.all(sample => sample is :zero | :minus_zero)
   expect run_with_input(wav.encode(Audio { rate: 10, channels, samples: floats }))
-    == if is_silent { refused("has no sound in it") } else { crashed() }
+    == due_for(samples, channels)
+}
+
+fn due_for(samples: [Sample], channels: Few) -> CommandResult {
+  for number, frame in samples.chunks(channels) {
+    for channel in 1..=channels {
+      if frame[channel - 1] is :infinity | :minus_infinity | :nan {
+        return refused("isn't finite at sample {number}, channel {channel}")
+      }
+    }
+  }
+
+  is_silent = samples.all(sample => sample is :zero | :minus_zero)
+  if is_silent { refused("has no sound in it") } else { crashed() }
 }
