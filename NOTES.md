@@ -1,7 +1,6 @@
 # Notes
 
 ## Open questions
-- **Should an input that's empty, silent or has NaN in it be refused?** It's played as it is, since it may be meant. So a silent one can pass a broken effect, and an effect that passes NaN on is blamed for it.
 - **Should a crash be rendered again before it's blamed on its setup?** Apart from references, each setup is rendered once, so a crash that strikes at random may be given a cause that it doesn't have.
 
 ## Rules that must always hold

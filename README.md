@@ -27,7 +27,7 @@ Samples count from 0, after the declared latency is taken off. Channels count fr
 
 It exits with 0 if everything matched, 1 for a failure or an unrepeatable preset, and 2 if it couldn't finish.
 
-An `--input` with no samples, or only zeros, is refused with 2, before anything is rendered or a run folder is made. One sample that isn't zero is enough, but a very quiet input can still hide a difference, which may stay within the tolerance.
+An `--input` with no samples, or only zeros, is refused with 2, before anything is rendered or a run folder is made. So is one with a NaN or an infinity, and the first is named. One sample that isn't zero is enough, but a very quiet input can still hide a difference, which may stay within the tolerance.
 
 ## The plan
 It's a JSON object, such as [demo/plan.json](demo/plan.json), and every field is optional. Each preset is rendered with every combination of one chunk pattern, one list of changes or none, and one list of reloads or none.

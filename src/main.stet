@@ -49,6 +49,11 @@ fn read_input(file: cli.File?) -> Audio {
     fail CannotRun { message: "{named.text()} has no sound in it" }
   }
 
+  if sound.samples.find_where(sample => not sample.is_finite()) is some(at) {
+    position = "sample {at / sound.channels}, channel {at % sound.channels + 1}"
+    fail CannotRun { message: "{named.text()} isn't finite at {position}" }
+  }
+
   sound
 }
 
