@@ -73,6 +73,9 @@ fn in_slot<E>(work: fn() -> Outcome fails E) -> Outcome {
 fn Judge.render_reference(self, setup: Setup) -> Outcome {
   claim before Renderer.render(job) { identical(job, Job(@preset, setup)) }
 
+  // No setup is held to blame on the strength of one render.
+  claim if succeeds and result is :failed(_) { Renderer.render.calls.size == 2 }
+
   // If either render crashes or hangs, the reference has failed in that way.
   claim if succeeds {
     every Renderer.render(_) returned answer {
@@ -116,6 +119,9 @@ fn Judge.render_reference(self, setup: Setup) -> Outcome {
 fn Judge.render_trial(self, setup: Setup, against: Setup) -> Outcome {
   claim before Renderer.render(job) { identical(job, Job(@preset, setup)) }
   claim before Judge.load_reference(_, loaded) { identical(loaded, against) }
+
+  // No setup is held to blame on the strength of one render.
+  claim if succeeds and result is :failed(_) { Renderer.render.calls.size == 2 }
 
   // A trial matches exactly when it's within the plan's own tolerance, to the end of the tail.
   claim if succeeds {

@@ -9,6 +9,7 @@ import ./audio { Audio }
 import ./compare { Render }
 import ./fake_effect { Activity, FakeEffect, Renders, plan_for }
 import ./renderer { Job, Renderer }
+import ./report { Report }
 import ./setups { Change }
 import ./symptoms { Problem }
 
@@ -140,22 +141,26 @@ test "two searches race for one reference and one simpler render" {
   expect Renders.jobs().size == 4
 }
 
-// An effect whose bugs follow no pattern. The seed gives each job a fate, and a time to take.
+// An effect whose bugs follow no pattern. The seed gives each job a time to take, and a fate for
+// its first render and for its second.
 data ArbitraryEffect { seed: u32 }
 
-// The last two only show in a job's second render, which only a reference has.
-type Fate = sound | crashes | hangs | clicks | crashes_later | clicks_later
+type Fate = sound | crash | hang | click
 
 fn ArbitraryEffect.roll(self, job: Job) -> u8 { sha256.sha256("{@seed} {json.encode(job)}")[0] }
 
-fn ArbitraryEffect.fate(self, job: Job) -> Fate {
+fn ArbitraryEffect.fates(self, job: Job) -> (Fate, Fate) {
   match (is_plain(job.chunks, job.reloads), @roll(job) % 16) {
-    (_, 0) => :crashes
-    (_, 1) => :hangs
-    (true, 2) => :crashes_later
-    (true, 3) => :clicks_later
-    (false, 2..=5) => :clicks
-    else => :sound
+    (_, 0) => (:crash, :crash)
+    (_, 1) => (:hang, :hang)
+    (true, 3) => (:sound, :click)
+    (false, 2..=5) => (:click, :click)
+    (_, 6) => (:sound, :crash)
+    (_, 7) => (:crash, :sound)
+    (_, 8) => (:hang, :crash)
+    (false, 9) => (:click, :sound)
+    (false, 10) => (:crash, :click)
+    else => (:sound, :sound)
   }
 }
 
@@ -171,13 +176,11 @@ ArbitraryEffect is Renderer {
     // Each preset and each list of changes has its own level, so the wrong reference won't match.
     level = F32(job.preset.size * 1000 + job.changes.sum(change => change.at))
     var samples = List.filled(120, level)
-    fate = @fate(job)
-    if fate is :hangs { return :failed(Problem { symptom: :hang, detail: "" }) }
-    if fate is :crashes or (fate is :crashes_later and is_later) {
-      return :failed(Problem { symptom: :crash, detail: "" })
-    }
-
-    if fate is :clicks or (fate is :clicks_later and is_later) { samples[110] += 1.0 }
+    (first, second) = @fates(job)
+    fate = if is_later { second } else { first }
+    if fate is :hang { return :failed(Problem { symptom: :hang, detail: "" }) }
+    if fate is :crash { return :failed(Problem { symptom: :crash, detail: "" }) }
+    if fate is :click { samples[110] += 1.0 }
     :rendered(Render { audio: Audio { rate: 1000, channels: 1, samples }, latency: 0 })
   }
 }
@@ -185,20 +188,26 @@ ArbitraryEffect is Renderer {
 // Works out from the fates alone what should be said of a setup.
 fn ArbitraryEffect.expected(self, preset: Preset, setup: Setup) -> Text {
   reference = Setup { chunks: [8], changes: setup.changes }
-  if setup != reference and @fate(Job(preset, reference)) is not :sound { return "canceled" }
-  match @fate(Job(preset, setup)) {
-    :sound => "matched"
-    :crashes | :crashes_later => "crash"
-    :hangs => "hang"
-    :clicks => "click"
-    :clicks_later => "unrepeatable"
+  if setup != reference and @fates(Job(preset, reference)) != (:sound, :sound) { return "canceled" }
+  match @fates(Job(preset, setup)) {
+    (:sound, second) if second is :sound or setup != reference => "matched"
+    (:sound, :click) => "unrepeatable"
+    (:sound, second) => "intermittent {second.name}"
+    (first, second) => if first == second { "{first.name}" } else { "intermittent {first.name}" }
   }
 }
 
 fn ArbitraryEffect.check(self, plan: Plan, preset: Preset, verdict: Verdict) {
-  rendered = Renders.jobs().filter(job => job.preset == preset.name)
-  is_unrepeatable = plan.setups.any(setup => @expected(preset, setup) == "unrepeatable")
-    or rendered.any(job => @fate(job) is :clicks_later)
+  jobs = Renders.jobs().filter(job => job.preset == preset.name)
+  rendered =
+    jobs.map(job => Setup { chunks: job.chunks, changes: job.changes, reloads: job.reloads })
+  for setup in rendered {
+    is_enough = @expected(preset, setup) == "matched" and not is_plain(setup.chunks, setup.reloads)
+    expect rendered.count(other => other == setup) == if is_enough { 1 } else { 2 }
+  }
+
+  is_unrepeatable =
+    (plan.setups + rendered).any(setup => @expected(preset, setup) == "unrepeatable")
   expect (verdict is :unrepeatable(_)) == is_unrepeatable
   :judged(tally) = verdict else return
 
@@ -207,21 +216,53 @@ fn ArbitraryEffect.check(self, plan: Plan, preset: Preset, verdict: Verdict) {
   failing = plan.setups.filter(setup => @expected(preset, setup) is not "matched" | "canceled")
   expect tally.failures.first_items(failing.size).map(failure => failure.found.setup) == failing
   for failure in tally.failures {
+    due = @expected(preset, failure.found.setup)
+    expect tally.failures.count(other => other.found.setup == failure.found.setup) == 1
+    expect failure.simplest == failure.found or not due.starts_with("intermittent")
     for finding in [failure.found, failure.simplest] {
-      expect finding.problem.symptom.name == @expected(preset, finding.setup)
-      expect rendered.has(Job(preset, finding.setup))
+      expect @expected(preset, finding.setup) == due
+      expect finding.problem.symptom.name == due.trim_prefix("intermittent ")
+      expect rendered.has(finding.setup)
     }
   }
 
   // Whatever went wrong in any render, even if only narrowing met it, the developer is given a
-  // setup with that symptom that asks no more of the host.
-  for job in rendered {
-    setup = Setup { chunks: job.chunks, changes: job.changes, reloads: job.reloads }
+  // setup that fails in that way and asks no more of the host. If it's intermittent, it's that one.
+  for setup in rendered {
     seen = @expected(preset, setup)
     expect seen == "matched" or tally.failures.any(failure => {
-      failure.simplest.problem.symptom.name == seen and asks_no_more(failure.simplest.setup, setup)
+      given = failure.simplest.setup
+      @expected(preset, given) == seen
+        and if seen.starts_with("intermittent") {
+          given == setup
+        } else {
+          asks_no_more(given, setup)
+        }
     })
   }
+
+  for (setup, said) in printed(PresetResult { preset, verdict }, rendered) {
+    expect said == @expected(preset, setup)
+  }
+}
+
+// Reads each setup back from the report, with its symptom and whether it's called intermittent.
+fn printed(checked: PresetResult, rendered: [Setup]) -> List<(Setup, Text)> {
+  findings = Report([checked], 8)
+  var listed = List<(Setup, Text)>(), symptom = "", said = ""
+  for line in findings.text(findings.bugs.map(_ => "")).lines() {
+    if line is "Crash" | "Hang" | "Click" { symptom = line.lower_ascii() }
+    if line.starts_with("  #") {
+      said = if line.ends_with(", intermittent") { "intermittent {symptom}" } else { symptom }
+    }
+
+    rest = line.strip_prefix("    simplest: ") else line.strip_prefix("    also: ") else continue
+    setup = rendered.first_where(known => known.describe() == rest.cut_text(" (").0)
+      else panic("the report gives a setup that wasn't rendered")
+    listed.push((setup, said))
+  }
+
+  listed
 }
 
 fn asks_no_more(given: Setup, other: Setup) -> Bool {
