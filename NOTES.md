@@ -1,7 +1,7 @@
 # Notes
 
 ## Open questions
-- **Should a crash be rendered again before it's blamed on its setup?** Apart from references, each setup is rendered once, so a crash that strikes at random may be given a cause that it doesn't have.
+- **Should the second symptom of an intermittent setup be printed?** It isn't, since the ticket asks for the first. So a setup that crashes and then clicks is only listed under "Crash", even if it's the simplest that clicked.
 
 ## Rules that must always hold
 1. My render is shifted by the delay that my effect declares, and by nothing else.
@@ -10,12 +10,14 @@
 4. A failed reference cancels only the comparisons that need it.
 5. A render that crashes, hangs or spoils its own files costs me that render alone, and nothing is left running.
 6. The simplest setup that I'm given was really rendered, and showed the same symptom. No simpler one that showed it is kept from me.
-7. Every planned render that fails is in the report under its symptom, in whatever order the renders finish.
+7. Every planned setup that fails is in the report under its first failed render's symptom, in whatever order the renders finish.
+8. A cause is only named for a setup that showed the same symptom twice.
+9. A setup that failed even once is never counted as matched.
 
 ## Other rules
 - Only the input and its tail are compared. Extra output is ignored, and a render that stops early counts as silent from there.
 - Samples are rounded to 32-bit floats, so at a tolerance of 0, 32-bit PCM can differ by up to 0.00000006 and still pass.
-- A reference fails if either of its renders crashes, hangs, stops early or has a sample that isn't finite. That failure is reported and narrowed like any other.
+- A reference fails if either of its renders crashes, hangs, stops early or has a sample that isn't finite. That failure is steady or intermittent like any other, and doesn't make the preset unrepeatable.
 - References that disagree during narrowing also make the preset unrepeatable. No more of its setups are then started.
 - An unrepeatable preset's crashes aren't reported either.
 - If several of a preset's references disagree, the report names the first to finish.
@@ -25,7 +27,7 @@
 - Narrowing only leaves things out, or goes back to the reference's chunk size. It never invents a size or moves an event.
 - Narrowing has no budget, and keeps each reference on disk until its preset ends.
 - Narrowing follows one symptom, so a bug whose symptom varies with the setup is listed under each.
-- A failure that's met only while narrowing is reported too, and counted as "failed", unless the preset already has a setup with that symptom that's as simple and needs no other condition.
+- A failure that's met only while narrowing is reported too, and counted as "failed", unless it's steady and the preset already has a steady setup with that symptom that's as simple and needs no other condition.
 - Each planned reference counts as one setup in "matched" or "failed".
 - A render that changes its input is listed under "Unusable output", unless it also crashes or hangs. The repeat lines share the run's one `input.wav`, so repeating such a render by hand changes that.
 - Time in which the command is paused, as by Ctrl-Z, doesn't count toward a render's timeout.

@@ -29,6 +29,11 @@ It exits with 0 if everything matched, 1 for a failure or an unrepeatable preset
 
 An `--input` with no samples, or only zeros, is refused with 2, before anything is rendered or a run folder is made. So is one with a NaN or an infinity, and the first is named. One sample that isn't zero is enough, but a very quiet input can still hide a difference, which may stay within the tolerance.
 
+## Intermittent failures
+A setup that fails is rendered a second time, whether it was planned or met while narrowing. If both renders show the same symptom, the failure is steady, and is narrowed to its cause. Otherwise it's intermittent, and is reported as the first render that failed. It isn't narrowed, and narrowing never goes through it. A preset's intermittent failures with one symptom form one bug, headed like `#1 warm, intermittent`. Each counts once as failed, and an intermittent reference cancels what needs it.
+
+This can't rule out chance. A renderer that crashes at random once in 20 renders will crash twice running on about one setup in 400, and that's given a cause that it doesn't have. A setup that matches is rendered only once, so a rare fault can be missed. And a chance failure can stop narrowing early, so that a steady bug is given more causes than it needs.
+
 ## The plan
 It's a JSON object, such as [demo/plan.json](demo/plan.json), and every field is optional. Each preset is rendered with every combination of one chunk pattern, one list of changes or none, and one list of reloads or none.
 

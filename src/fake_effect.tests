@@ -48,6 +48,12 @@ fn play(job: Job, number: Int) -> Renderer.render {
     return :failed(Problem { symptom: :crash, detail: "tripped" })
   }
 
+  // Only narrowing tries chunks of 3 and nothing else, and only their first render crashes.
+  is_bare = job.chunks == [3] and job.changes.is_empty() and job.reloads.is_empty()
+  if bugs.has("flakes") and is_bare and Renders.jobs().count(other => other == job) == 1 {
+    return :failed(Problem { symptom: :crash, detail: "flaked" })
+  }
+
   var samples = List.filled(120, F32(0.5))
   for change in job.changes {
     for edit sample in samples[change.at..] { sample = F32(0.5 * change.value) }

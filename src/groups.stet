@@ -3,8 +3,9 @@ import ./narrow { Finding }
 import ./session { Failure }
 import ./setups { ChunkSize, Condition }
 
-// A preset's failures that have one symptom, and that were narrowed to the same conditions.
-pub data Group { causes: List<Condition>, simplest: Finding, members: List<Finding> }
+// A preset's failures that have one symptom, and that were narrowed to the same conditions. Its
+// intermittent ones form a group of their own, whose causes are none.
+pub data Group { causes: List<Condition>?, simplest: Finding, members: List<Finding> }
 
 pub fn gather(failures: [Failure], plain_chunk: ChunkSize) -> List<Group> {
   claim result.sum(group => group.members.size) == failures.size
@@ -17,8 +18,18 @@ pub fn gather(failures: [Failure], plain_chunk: ChunkSize) -> List<Group> {
   // No group mixes symptoms, and none makes up its simplest setup.
   claim every group in result {
     every member in group.members { member.problem.symptom == group.simplest.problem.symptom }
-      and group.causes == group.simplest.setup.conditions(plain_chunk)
-      and any failure in failures { identical(failure.simplest, group.simplest) }
+      and any failure in failures {
+        identical(failure.simplest, group.simplest) and has_causes_of(group, failure, plain_chunk)
+      }
+  }
+
+  // Causes are only named for steady failures.
+  claim every group in result {
+    every member in group.members {
+      any failure in failures {
+        identical(failure.found, member) and failure.is_intermittent == (group.causes is none)
+      }
+    }
   }
 
   // One bug isn't split in two.
@@ -31,8 +42,8 @@ pub fn gather(failures: [Failure], plain_chunk: ChunkSize) -> List<Group> {
 
   var groups = List<Group>()
   for failure in failures {
-    Failure { found, simplest } = failure
-    causes = simplest.setup.conditions(plain_chunk)
+    Failure { found, simplest, is_intermittent } = failure
+    causes = if is_intermittent { none } else { some(simplest.setup.conditions(plain_chunk)) }
     symptom = found.problem.symptom
     if groups.find_where(
       group => group.simplest.problem.symptom == symptom and group.causes == causes
@@ -56,7 +67,15 @@ fn Group.add(edit self, failure: Failure, plain_chunk: ChunkSize) {
 pub spec fn stands_for(group: Group, failure: Failure, plain_chunk: ChunkSize) -> Bool {
   any member in group.members { identical(member, failure.found) }
     and group.simplest.problem.symptom == failure.found.problem.symptom
-    and group.causes == failure.simplest.setup.conditions(plain_chunk)
+    and has_causes_of(group, failure, plain_chunk)
     and group.simplest.setup.complexity(plain_chunk)
       <= failure.simplest.setup.complexity(plain_chunk)
+}
+
+spec fn has_causes_of(group: Group, failure: Failure, plain_chunk: ChunkSize) -> Bool {
+  match group.causes {
+    some(causes) =>
+      not failure.is_intermittent and causes == failure.simplest.setup.conditions(plain_chunk)
+    none => failure.is_intermittent
+  }
 }

@@ -6,15 +6,15 @@ import cores
 import io
 import semaphore
 import sha256
-import ./compare { Render }
+import ./compare { Render, Standard }
 import ./ledger { Known, Outcome }
 import ./plans { Plan, Preset }
 import ./renderer { Job, Renderer }
 import ./setups { Setup }
 import ./symptoms { Problem }
 
-// A slot is held from the start of a render to the end of its comparison, so the slots limit memory
-// as well as processes. A task never waits for a reference while it holds one.
+// A slot is held from the start of a setup's first render to its last comparison, so the slots
+// limit memory as well as processes. A task never waits for a reference while it holds one.
 pub shared port Slots = semaphore.Semaphore
 
 pub data CannotRun { message: Text }
@@ -76,39 +76,31 @@ fn Judge.render_reference(self, setup: Setup) -> Outcome {
   // No setup is held to blame on the strength of one render.
   claim if succeeds and result is :failed(_) { Renderer.render.calls.size == 2 }
 
-  // If either render crashes or hangs, the reference has failed in that way.
+  // It's always rendered twice. It's only accepted, or found unrepeatable, on two whole renders
+  // that were compared to the end of the tail. Otherwise it has failed as its first bad render did.
   claim if succeeds {
-    every Renderer.render(_) returned answer {
-      if answer is :failed(problem) { identical(result, :failed(problem)) }
-    }
-  }
-
-  // It's only accepted, or found unrepeatable, on two whole renders that were compared to the end
-  // of the tail.
-  claim if succeeds {
-    if Renderer.render.calls is [one, two]
-        and one.result is some(:rendered(first))
-        and two.result is some(:rendered(second))
-        and symptoms.unfit_as_reference(first, @plan.standard) is none
-        and symptoms.unfit_as_reference(second, @plan.standard) is none {
-      match compare.first_mismatch(first, second, @plan.standard) {
-        some(mismatch) => identical(result, :disagreed(mismatch))
-        none => result is :matched
+    Renderer.render.calls is [one, two]
+      and one.result is some(earlier)
+      and two.result is some(later)
+      and match (flaw(earlier, @plan.standard), flaw(later, @plan.standard)) {
+        (some(problem), again) => is_verdict_on(result, problem, again)
+        (none, some(problem)) => is_verdict_on(result, problem, none)
+        (none, none) => earlier is :rendered(first)
+          and later is :rendered(second)
+          and match compare.first_mismatch(first, second, @plan.standard) {
+            some(mismatch) => identical(result, :disagreed(mismatch))
+            none => result is :matched
+          }
       }
-    } else {
-      result is :failed(problem)
-        and any Renderer.render(_) returned answer {
-          identical(answer, :failed(problem))
-            or (answer is :rendered(render)
-              and identical(symptoms.unfit_as_reference(render, @plan.standard), problem))
-        }
-    }
   }
 
-  standard = @plan.standard
-  first = @render_in_full(setup) catch Problem(problem) { return :failed(problem) }
-  second = @render_in_full(setup) catch Problem(problem) { return :failed(problem) }
-  if compare.first_mismatch(first, second, standard) is some(mismatch) {
+  first = @render_in_full(setup) catch Problem(problem) {
+    _ = @render_in_full(setup) catch Problem(again) { return failure(problem, again) }
+    return :intermittent(problem)
+  }
+
+  second = @render_in_full(setup) catch Problem(problem) { return :intermittent(problem) }
+  if compare.first_mismatch(first, second, @plan.standard) is some(mismatch) {
     return :disagreed(mismatch)
   }
 
@@ -117,31 +109,58 @@ fn Judge.render_reference(self, setup: Setup) -> Outcome {
 }
 
 fn Judge.render_trial(self, setup: Setup, against: Setup) -> Outcome {
-  claim before Renderer.render(job) { identical(job, Job(@preset, setup)) }
-  claim before Judge.load_reference(_, loaded) { identical(loaded, against) }
+  claim never uses Renderer except [Judge.find_problem]
+  claim before Judge.find_problem(_, tried, used) {
+    identical(tried, setup) and identical(used, against)
+  }
 
   // No setup is held to blame on the strength of one render.
   claim if succeeds and result is :failed(_) { Renderer.render.calls.size == 2 }
+
+  // One that matches is rendered once. One that fails is rendered again, and never matches.
+  claim if succeeds {
+    match Judge.find_problem.calls {
+      [one] => one.result is some(none) and result is :matched
+      [one, two] => one.result is some(some(problem))
+        and two.result is some(again)
+        and is_verdict_on(result, problem, again)
+      else => false
+    }
+  }
+
+  problem = @find_problem(setup, against) else return :matched
+  again = @find_problem(setup, against) else return :intermittent(problem)
+  failure(problem, again)
+}
+
+// The outcome of a setup whose two renders both failed.
+fn failure(first: Problem, second: Problem) -> Outcome {
+  if first.symptom == second.symptom { :failed(first) } else { :intermittent(first) }
+}
+
+// Renders a trial once, and says what's wrong with it.
+fn Judge.find_problem(self, setup: Setup, against: Setup) -> Problem? {
+  claim before Renderer.render(job) { identical(job, Job(@preset, setup)) }
+  claim before Judge.load_reference(_, loaded) { identical(loaded, against) }
 
   // A trial matches exactly when it's within the plan's own tolerance, to the end of the tail.
   claim if succeeds {
     Renderer.render.calls is [call] and match call.result {
       some(:rendered(trial)) => any Judge.load_reference(_, _) returned reference {
         match compare.first_mismatch(reference, trial, @plan.standard) {
-          some(mismatch) => result is :failed(problem) and identical(problem.mismatch, mismatch)
-          none => result is :matched
+          some(mismatch) => result is some(problem) and identical(problem.mismatch, mismatch)
+          none => result is none
         }
       }
-      some(:failed(problem)) => identical(result, :failed(problem))
+      some(:failed(problem)) => identical(result, problem)
       else => false
     }
   }
 
   standard = @plan.standard
-  trial = @render(setup) catch Problem(problem) { return :failed(problem) }
+  trial = @render(setup) catch Problem(problem) { return problem }
   reference = @load_reference(against)
-  problem = cores.compute(() => symptoms.diagnose(reference, trial, standard)) else fail NoAnswer {}
-  if problem is some(found) { :failed(found) } else { :matched }
+  cores.compute(() => symptoms.diagnose(reference, trial, standard)) else fail NoAnswer {}
 }
 
 fn Judge.load_reference(self, reference: Setup) -> Render {
@@ -166,4 +185,22 @@ fn Judge.render(self, setup: Setup) -> Render {
 
 fn Judge.shelved(self, reference: Setup) -> Path {
   "{@shelf}/{codec.hex(sha256.sha256(reference.key()))}"
+}
+
+// What keeps the renderer's answer from being used as a reference.
+spec fn flaw(answer: Renderer.render, standard: Standard) -> Problem? {
+  match answer {
+    :rendered(render) => symptoms.unfit_as_reference(render, standard)
+    :failed(problem) => problem
+    else => none
+  }
+}
+
+// `problem` is that of the first render that failed, and `other` is the other render's.
+spec fn is_verdict_on(outcome: Outcome, problem: Problem, other: Problem?) -> Bool {
+  match outcome {
+    :failed(given) => identical(given, problem) and other?.symptom == problem.symptom
+    :intermittent(given) => identical(given, problem) and other?.symptom != problem.symptom
+    else => false
+  }
 }

@@ -23,6 +23,7 @@ fn letter(outcome: Outcome) -> Text {
   match outcome {
     :matched => "."
     :failed(_) => "F"
+    :intermittent(_) => "I"
     :disagreed(_) => "D"
     :canceled => "c"
   }
@@ -40,7 +41,7 @@ test "the slots are all used" {
 
 test "a failed reference cancels only its own comparisons, which aren't rendered" {
   expect simulate(only: [], () => outcomes("crashes clicks")) == "..F..F ..F..F Fccccc"
-  expect Renders.jobs().size == 2 * 2 + 10 + 1
+  expect Renders.jobs().size == 3 * 2 + 10 + 4  // The four trials that click are rendered again.
 }
 
 test "a hang costs only its own render" { expect outcomes("hangs") == "..F..F ..F..F ..F..F" }
@@ -80,9 +81,11 @@ test "a reference's renders are compared from the first sample to the last of th
     == :disagreed(compare.Mismatch { frame, channel: 0, expected: 0.5, actual: 0.25 })
 }
 
-test "a reference fails if its second render crashes or hangs, and its trials are canceled" {
-  problem = Problem { symptom: each(:crash, :hang), detail: "the second time" }
-  expect outcome_of(plain(), [:rendered(steady()), :failed(problem)]) == :failed(problem)
+test "a reference fails if either render crashes or hangs, and its trials are canceled" {
+  problem = Problem { symptom: each(:crash, :hang), detail: "just once" }
+  answers: List<Renderer.render> =
+    each([:rendered(steady()), :failed(problem)], [:failed(problem), :rendered(steady())])
+  expect outcome_of(plain(), answers) == :intermittent(problem)
   expect outcome_of(Setup { chunks: [7] }, []) is :canceled
   expect Renderer.render.calls.size == 2 and Known.disagreement() is none
 }
@@ -92,8 +95,36 @@ test "a reference fails if either render stops early, or isn't finite" {
     (steady(119), symptoms.Symptom.bad_output),
     (steady_but(119, F32.nan()), symptoms.Symptom.invalid_samples),
   )
-  answers: List<Renderer.render> = each([:rendered(unfit)], [:rendered(steady()), :rendered(unfit)])
-  expect outcome_of(plain(), answers) is :failed(problem) and problem.symptom == symptom
+  (first, second, due) = each((unfit, unfit, "F"), (unfit, steady(), "I"), (steady(), unfit, "I"))
+  outcome = outcome_of(plain(), [:rendered(first), :rendered(second)])
+  expect letter(outcome) == due
+  expect outcome is :failed(problem) | :intermittent(problem) and problem.symptom == symptom
+}
+
+test "a failure is steady only if its symptom comes back, and has its first render's details" {
+  setup = each(plain(), Setup { chunks: [7] })
+  if setup != plain() {
+    _ = outcome_of(plain(), [:rendered(steady()), :rendered(steady())])
+  }
+
+  first = Problem { symptom: :crash, detail: "first" }
+  (second, due): (Renderer.render, Outcome) = each(
+    (:failed(Problem { symptom: :crash, detail: "second" }), :failed(first)),
+    (:failed(Problem { symptom: :hang, detail: "first" }), :intermittent(first)),
+    (:rendered(steady_but(5, F32.nan())), :intermittent(first)),
+    (:rendered(steady()), :intermittent(first)),
+  )
+  expect outcome_of(setup, [:failed(first), second]) == due
+}
+
+test "a click that moves is still steady" {
+  _ = outcome_of(plain(), [:rendered(steady()), :rendered(steady())])
+  expect outcome_of(Setup { chunks: [7] }, [
+    :rendered(steady_but(60, 0.25)),
+    :rendered(steady_but(5, 0.25)),
+  ]) is :failed(problem)
+    and problem.symptom is :click
+    and problem.mismatch?.frame == 60
 }
 
 test "a trial is held to the plan's tolerance, however tight or loose" {
@@ -103,6 +134,7 @@ test "a trial is held to the plan's tolerance, however tight or loose" {
     is :matched
 
   too_far = steady_but(119, F32.from_bits(last_allowed.bits() + 1))
-  expect outcome_of(Setup { chunks: [9] }, [:rendered(too_far)], tolerance) is :failed(problem)
+  expect outcome_of(Setup { chunks: [9] }, [:rendered(too_far), :rendered(too_far)], tolerance)
+      is :failed(problem)
     and problem.mismatch?.frame == 119
 }

@@ -1,4 +1,4 @@
-// What's known about one preset so far. Its tasks share this, so that no setup is rendered twice.
+// What's known about one preset so far. Its tasks share this, so that no setup is judged twice.
 import tasks
 import ./compare { Mismatch }
 import ./narrow { Finding }
@@ -6,24 +6,34 @@ import ./setups { Setup }
 import ./symptoms { Problem }
 
 pub type Outcome =
-  | matched  // For a reference, this means that its two renders agree.
-  | failed(Problem)
-  | disagreed(Mismatch)  // Only a reference ends this way.
-  | canceled             // Its reference failed, or the preset is unrepeatable.
+  | matched                // For a reference, this means that its two renders agree.
+  | failed(Problem)        // It's steady: both of its renders had this symptom.
+  | intermittent(Problem)  // A render failed like this, and the other had no such symptom.
+  | disagreed(Mismatch)    // Only a reference ends this way.
+  | canceled               // Its reference failed, or the preset is unrepeatable.
 
 pub data Disagreement { setup: Setup, mismatch: Mismatch }
 
 pub type Ledger {
   begun: Set<Text> = Set(),
   outcomes: Map<Text, Outcome> = Map(),
-  failed: List<Finding> = [],  // in the order that they finished
+  // These two are in the order that they finished.
+  failed: List<Finding> = [],
+  intermittent: List<Setup> = [],
   first_disagreement: Disagreement? = none,
 }
   claim if @first_disagreement is none {
     every _, outcome in @outcomes { outcome is not :disagreed(_) }
   }
 
-pub shared port Known = Ledger { begin, record, outcome, findings, disagreement }
+pub shared port Known = Ledger {
+  begin,
+  record,
+  outcome,
+  findings,
+  intermittent_setups,
+  disagreement,
+}
 
 const recorded = tasks.Notify.new()
 
@@ -42,6 +52,7 @@ fn Ledger.record(edit self, setup: Setup, outcome: Outcome) {
   }
 
   if outcome is :failed(problem) { @failed.push(Finding { setup, problem }) }
+  if outcome is :intermittent(_) { @intermittent.push(setup) }
   key = setup.key()
   @outcomes[key] = outcome
   recorded.derive_from_text(key).wake_all()
@@ -50,6 +61,8 @@ fn Ledger.record(edit self, setup: Setup, outcome: Outcome) {
 fn Ledger.outcome(self, key: Str) -> Outcome? { @outcomes.get(key) }
 
 pub fn Ledger.findings(self) -> List<Finding> { @failed }
+
+pub fn Ledger.intermittent_setups(self) -> List<Setup> { @intermittent }
 
 pub fn Ledger.disagreement(self) -> Disagreement? { @first_disagreement }
 

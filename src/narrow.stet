@@ -6,7 +6,7 @@ import ./symptoms { Problem }
 pub data Finding { setup: Setup, problem: Problem }
 
 // Leaves out more and more of a setup, until no cut keeps its symptom. `attempt` renders a setup,
-// and returns what's wrong with it.
+// and returns what's steadily wrong with it.
 pub fn simplest<E>(
   found: Finding,
   plain_chunk: ChunkSize,

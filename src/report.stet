@@ -76,10 +76,10 @@ pub fn Report.text(self, commands: [Text]) -> Text {
 
 fn Bug.lines(self, number: Int, command: Str) -> List<Text> {
   Group { causes, simplest, members } = @group
-  cause: Text = if causes.is_empty() {
-    "even in plain playback"
-  } else {
-    "caused by {causes.map(condition => condition.title).join(" + ")}"
+  cause: Text = match causes {
+    none => "intermittent"
+    some([]) => "even in plain playback"
+    some(conditions) => "caused by {conditions.map(condition => condition.title).join(" + ")}"
   }
 
   var lines: List<Text> = [

@@ -83,6 +83,36 @@ test "failures are grouped by symptom and then by cause, each with its simplest 
     """
 }
 
+test "a symptom's intermittent failures are one bug, apart from its steady ones" {
+  steady = click(Setup { chunks: [3] }, 3)
+  var failures = [
+    click(Setup { chunks: [5, 2], reloads: [30] }, 7),
+    click(Setup { chunks: [5] }, 5),
+    click(Setup { chunks: [8], reloads: [30, 40] }, 30),
+  ].map(found => Failure { found, simplest: found, is_intermittent: true })
+  failures.push(Failure { found: steady, simplest: steady })
+  expect Report([result_of("warm", :judged(Tally { matched: 1, failures }))], 8)
+      .text(["one", "two"])
+    == """
+      Click
+        #1 warm, intermittent
+          simplest: chunks of 5
+            first differs at sample 5, channel 2: 0.5 instead of 0.25; loud
+            repeat: one
+          also: chunks of 5, 2; reload at 30 (sample 7, channel 2)
+          also: chunks of 8; reload at 30; reload at 40 (sample 30, channel 2)
+
+        #2 warm, caused by chunk size
+          simplest: chunks of 3
+            first differs at sample 3, channel 2: 0.5 instead of 0.25; loud
+            repeat: two
+
+      Presets
+        warm: 1 matched, 4 failed
+
+      """
+}
+
 test "a run is clean only if every preset was judged, and none failed" {
   clean = result_of("clean", :judged(Tally { matched: 1 }))
   expect Report([clean], 8).is_clean()
@@ -97,6 +127,7 @@ table Cause | text: Str {
   chunks    | "caused by chunk size"
   reload    | "caused by save and reload"
   both      | "caused by chunk size + save and reload"
+  chance    | "intermittent"
 }
 
 data Planted { in_hall: Bool, heading: Heading, cause: Cause }
@@ -120,6 +151,7 @@ fn Planted.failure(self, number: Frames) -> Failure {
   Failure {
     found: Finding { setup: Setup { chunks: [3], reloads: [0, number] }, problem },
     simplest: Finding { setup: simplest, problem },
+    is_intermittent: @cause is :chance,
   }
 }
 

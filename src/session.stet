@@ -16,11 +16,14 @@ pub type Verdict = unrepeatable(Disagreement) | judged(Tally)
 // Each planned setup is counted once. The failures end with those that only narrowing came across.
 pub data Tally { matched: Size = 0, canceled: List<Setup> = [], failures: List<Failure> = [] }
 
-pub data Failure { found: Finding, simplest: Finding }
+// An intermittent failure isn't narrowed, so it's its own simplest.
+pub data Failure { found: Finding, simplest: Finding, is_intermittent: Bool = false }
   where found.problem.symptom == simplest.problem.symptom
 
 // Returns the results in the plan's order, with at most `jobs` renders running at once.
 pub fn run(plan: Plan, jobs: Size, scratch: Path) -> List<PresetResult> {
+  claim before Judge.outcome(referee, _) { identical(referee.plan, plan) }
+
   with Slots = semaphore.Semaphore.new(jobs) {
     // More presets at once would be no faster, and each keeps its references until it ends.
     tasks.map(plan.presets, max_tasks: jobs, preset => {
@@ -47,6 +50,12 @@ fn check_preset(referee: Judge) -> Verdict {
     tally.add(check_setup(referee, setup))
   }
 
+  // No search goes through an intermittent failure, so each one that was met stands for itself.
+  planned = Set.of(referee.plan.setups.map(setup => setup.key()))
+  for setup in Known.intermittent_setups().sorted_by(setup => setup.key()) {
+    if not planned.has(setup.key()) { tally.add(check_setup(referee, setup)) }
+  }
+
   // This has to come last, since narrowing renders references too.
   if Known.disagreement() is some(disagreement) {
     :unrepeatable(disagreement)
@@ -63,11 +72,12 @@ fn Tally.add(edit self, checked: Checked) {
   }
 }
 
-// Returns the simplest setup that failed in a way that no failure so far accounts for. The choice
-// doesn't depend on the order of `findings`.
+// Returns the simplest setup that failed in a way that no steady failure so far accounts for. The
+// choice doesn't depend on the order of `findings`.
 fn Tally.unexplained(self, findings: [Finding], plain_chunk: ChunkSize) -> Setup? {
   left = findings.filter(finding => not @failures.any(failure => {
-    failure.simplest.problem.symptom == finding.problem.symptom
+    not failure.is_intermittent
+      and failure.simplest.problem.symptom == finding.problem.symptom
       and failure.simplest.setup.is_as_plain_as(finding.setup, plain_chunk)
   }))
 
@@ -77,22 +87,32 @@ fn Tally.unexplained(self, findings: [Finding], plain_chunk: ChunkSize) -> Setup
 fn check_setup(referee: Judge, setup: Setup) -> Checked {
   // A setup that fails is never counted as anything else.
   claim if succeeds and result is not :failed(_) {
-    every Judge.outcome(_, _) returned answer { answer is not :failed(_) }
+    every Judge.outcome(_, _) returned answer { answer is not :failed(_) | :intermittent(_) }
   }
 
   claim if succeeds and result is :matched { was_judged(setup, :matched) }
 
-  // Both setups of a failure were really judged, and had just the problems that it gives.
+  // Both setups of a failure were really judged, and had just the problems that it gives. Either
+  // both are steady, or they're one intermittent setup.
   claim if succeeds and result is :failed(failure) {
     identical(failure.found.setup, setup)
-      and was_judged(setup, :failed(failure.found.problem))
-      and was_judged(failure.simplest.setup, :failed(failure.simplest.problem))
+      and if failure.is_intermittent {
+        was_judged(setup, :intermittent(failure.found.problem))
+          and identical(failure.simplest, failure.found)
+      } else {
+        was_judged(setup, :failed(failure.found.problem))
+          and was_judged(failure.simplest.setup, :failed(failure.simplest.problem))
+      }
   }
 
   match referee.outcome(setup) {
     :matched => :matched
     :canceled | :disagreed(_) => :canceled(setup)
     :failed(problem) => :failed(isolate(referee, Finding { setup, problem }))
+    :intermittent(problem) => {
+      found = Finding { setup, problem }
+      :failed(Failure { found, simplest: found, is_intermittent: true })
+    }
   }
 }
 

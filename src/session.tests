@@ -70,6 +70,22 @@ test "so is a simpler setup for a known symptom, that another symptom's search m
     == ["click: chunks of 3", "crash: chunks of 5, 3, 2; reload at 70", "crash: chunks of 2"]
 }
 
+// Every search for the click would end at chunks of 3, and so stops one step short.
+test "narrowing doesn't go through an intermittent failure, which is reported once" {
+  tally = tally_of("flakes clicks")
+  expect tally.causes() == [
+    "click: chunks of 5, 3",
+    "click: chunks of 3; reload at 70",
+    "click: chunks of 3; gain=1 at 20",
+    "click: chunks of 3; gain=1 at 50",
+    "crash: chunks of 3",
+  ]
+  expect tally.failures
+      .filter(failure => failure.is_intermittent)
+      .map(failure => failure.found.problem.detail)
+    == ["flaked"]
+}
+
 test "references that disagree during narrowing withdraw the preset's failures" {
   expect verdict_of("zips lurks") is :unrepeatable(found) and found.mismatch.frame == 9
 }
@@ -95,7 +111,8 @@ test "searches that meet share their renders" {
   jobs = Renders.jobs()
   for job in jobs {
     is_reference = job.chunks == [8] and job.reloads.is_empty()
-    expect jobs.count(other => other == job) == if is_reference { 2 } else { 1 }
+    has_bug = job.chunks.has(3) or not job.reloads.is_empty()
+    expect jobs.count(other => other == job) == if is_reference or has_bug { 2 } else { 1 }
   }
 }
 
@@ -138,7 +155,7 @@ test "two searches race for one reference and one simpler render" {
   expect results[0].verdict is :judged(tally)
     and tally.failures.size == 2
     and tally.causes() == ["hang: chunks of 3"]
-  expect Renders.jobs().size == 4
+  expect Renders.jobs().size == 3 * 2
 }
 
 // An effect whose bugs follow no pattern. The seed gives each job a time to take, and a fate for

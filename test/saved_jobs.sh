@@ -33,12 +33,12 @@ saved() {
 fragile='"preset":"fragile","controls":{"mix":0.5}'
 tone='"changes":[{"at":20,"control":"tone","value":3}]'
 grep -qxF '    simplest: chunks of 7; tone=3 at 20' out
-saved bug-1.json "{$fragile,\"chunks\":[7],$tone,\"reloads\":[]}" 1
+saved bug-1.json "{$fragile,\"chunks\":[7],$tone,\"reloads\":[]}" 2
 saved bug-1-reference.json "{$fragile,\"chunks\":[100],$tone,\"reloads\":[]}" 2
 
 lossy='"preset":"lossy","controls":{},"chunks":[100],"changes":[]'
 grep -qxF '    simplest: chunks of 100; reload at 40' out
-saved bug-2.json "{$lossy,\"reloads\":[40]}" 1
+saved bug-2.json "{$lossy,\"reloads\":[40]}" 2
 saved bug-2-reference.json "{$lossy,\"reloads\":[]}" 2
 
 # Each line that's printed renders its own bug's job.
