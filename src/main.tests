@@ -40,6 +40,10 @@ fn crashed(canceled: Int = 11) -> CommandResult {
   CommandResult { exit_code: 1, stdout }
 }
 
+test "a failed reference gives exit code 1, however many setups it cancels" {
+  expect run_on("--plan plan.json", "plan.json", `{"reloads":[[1],[2],[3]]}`) == crashed(23)
+}
+
 // A WAV file of 16-bit stereo.
 fn pcm(samples: [u16]) -> List<u8> {
   var file = concat(["RIFF", u32(36 + 2 * samples.size).le_bytes(), "WAVEfmt "])

@@ -119,6 +119,11 @@ test "a run is clean only if every preset was judged, and none failed" {
   expect not Report([clean, each(clicking(), crashing(), unrepeatable())], 8).is_clean()
 }
 
+test "nor is it clean if a setup was never compared" {
+  canceled = List.filled(each(1, 21), Setup { chunks: [3] })
+  expect not Report([result_of("hall", :judged(Tally { matched: 1, canceled }))], 8).is_clean()
+}
+
 // Few values, so that failures often share a symptom, a cause or both.
 type Heading = crash | drift | click
 
