@@ -108,6 +108,15 @@ fn check_effect(options: Options) -> u8 {
     any plans.parse(_, _) returned plan { identical(referee.plan, plan) }
   }
 
+  // The code is 0 if no preset of that plan has anything against it, and otherwise 1.
+  claim if succeeds {
+    any session.run(given, _, _) returned results {
+      all_passed = every checked in results { session.is_faultless(checked.verdict) }
+      any plans.parse(_, _) returned plan { identical(given, plan) }
+        and result == if all_passed { 0 } else { 1 }
+    }
+  }
+
   (plan, program) = prepare(options)
   jobs = options.jobs else cores.count()
   results = with Renderer = program { session.run(plan, jobs, program.folder.path) }
@@ -119,6 +128,9 @@ fn check_effect(options: Options) -> u8 {
 }
 
 fn run(options: Options) -> u8 {
+  claim any check_effect(_) returned code { result == code }
+    or (check_effect failed and result == 2)
+
   check_effect(options) catch e {
     message: Text = match e {
       _ if tasks.is_canceled() => "interrupted"
@@ -132,6 +144,8 @@ fn run(options: Options) -> u8 {
 }
 
 fn main() -> u8 {
+  claim every run(_) returned code { result == code }
+
   options = cli.read<Options>("samesound") catch e { return cli.report(e) }
   (exit_code, received) = sockets.until_signal([:int, :term, :hup], 10s, () => run(options))
   if received is some(signal) { Signals.exit_with_signal(signal) }

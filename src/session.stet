@@ -24,6 +24,17 @@ pub data Failure { found: Finding, simplest: Finding, is_intermittent: Bool = fa
 pub fn run(plan: Plan, jobs: Size, scratch: Path) -> List<PresetResult> {
   claim before Judge.outcome(referee, _) { identical(referee.plan, plan) }
 
+  // Each preset has a result, which is the verdict on that preset.
+  claim if succeeds {
+    result.size == plan.presets.size and every index, checked in result {
+      any check_preset(referee) returned verdict {
+        identical(referee.plan, plan)
+          and identical(referee.preset, plan.presets[index])
+          and identical(verdict, checked.verdict)
+      }
+    }
+  }
+
   with Slots = semaphore.Semaphore.new(jobs) {
     // More presets at once would be no faster, and each keeps its references until it ends.
     tasks.map(plan.presets, max_tasks: jobs, preset => {
@@ -40,6 +51,13 @@ pub fn run(plan: Plan, jobs: Size, scratch: Path) -> List<PresetResult> {
 type Checked = matched | canceled(Setup) | failed(Failure)
 
 fn check_preset(referee: Judge) -> Verdict {
+  claim before Judge.outcome(asked, _) { identical(asked.preset, referee.preset) }
+
+  // A verdict only has nothing against it if every planned setup was compared and matched.
+  claim if succeeds and is_faultless(result) {
+    every setup in referee.plan.setups { was_judged(setup, :matched) }
+  }
+
   var tally = Tally {}
   for checked in tasks.map(referee.plan.setups, setup => check_setup(referee, setup)) {
     tally.add(checked)
@@ -122,6 +140,11 @@ fn isolate(referee: Judge, found: Finding) -> Failure {
   })
 
   Failure { found, simplest }
+}
+
+// The preset was judged, and none of its setups failed or was canceled.
+pub spec fn is_faultless(verdict: Verdict) -> Bool {
+  verdict is :judged(tally) and tally.failures.size == 0 and tally.canceled.size == 0
 }
 
 spec fn was_judged(setup: Setup, outcome: Outcome) -> Bool {
