@@ -13,6 +13,7 @@
 7. Every planned setup that fails is in the report under its first failed render's symptom, in whatever order the renders finish.
 8. A cause is only named for a setup that showed the same symptom twice.
 9. A setup that failed even once is never counted as matched.
+10. The exit code is 0 only if every planned setup of every preset was compared and matched.
 
 ## Other rules
 - Only the input and its tail are compared. Extra output is ignored, and a render that stops early counts as silent from there.

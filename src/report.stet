@@ -53,7 +53,11 @@ pub fn Report.new(take results: List<PresetResult>, plain_chunk: ChunkSize) -> R
 fn Bug.symptom(self) -> Symptom { @group.simplest.problem.symptom }
 
 pub fn Report.is_clean(self) -> Bool {
-  @results.all(checked => checked.verdict is :judged(tally) and tally.failures.is_empty())
+  @results.all(
+    checked => checked.verdict is :judged(tally)
+      and tally.failures.is_empty()
+      and tally.canceled.is_empty()
+  )
 }
 
 // `commands` has a shell line for each bug, which renders its simplest setup again.
