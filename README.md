@@ -63,7 +63,7 @@ It's started as `PROGRAM JOB.json INPUT.wav OUTPUT.wav`, several at a time. [dem
 Each point says what's proved for every input, and then where that proof stops.
 - **The input.** An `--input` is only encoded for the renderer if it has a sample that isn't zero, and none that isn't finite. That other inputs are accepted, and that a refusal names the right sample and makes no folder, are only tested.
 - **Comparing.** Each render is shifted by the latency that was read from its renderer, and by nothing else. The comparison finds the exact first sample and channel that's beyond the tolerance, and finds none only if there's none. Naming the symptom can't drop or move that mismatch. An output with another rate or number of channels is never compared, and no more of one is held than can be compared. Reading the latency and the WAV file, and printing the mismatch, are only tested.
-- **References.** Its job is rendered twice, and it's accepted exactly when both renders are whole and finite, and agree to the end of the tail. If either isn't, it fails as the first such render did, and that's steady exactly when the other has the same symptom. If they're whole and finite but differ, that's a disagreement, and one that's recorded is never forgotten. That the preset is then reported as unrepeatable is only tested.
+- **References.** Each is rendered twice, and is accepted exactly when both renders are whole and finite, and agree to the end of the tail. If either isn't, it fails as the first such render did, and that's steady exactly when the other has the same symptom. If they're whole and finite but differ, that's a disagreement, and one that's recorded is never forgotten. That the preset is then reported as unrepeatable is only tested.
 - **Trials.** Any other setup is rendered just as it was asked for, and never before the reference with its own control changes has been accepted. It's only canceled if that reference wasn't, or if two of the preset's references disagreed. It matches exactly when its first render is within the plan's own tolerance, over the whole input and tail. Otherwise it's rendered once more and fails as the first did, and that's steady exactly when the second has the same symptom. Saving the job's file, keeping the reference on disk meanwhile, and sharing outcomes between tasks, are only tested.
 - **Narrowing.** It keeps the symptom, and never gives a more complex setup. The setup that it gives was judged steady, and had just the problem that's given. An intermittent failure is left as it was found. That it finds a simple one, and that this verdict came from a render, are only tested.
 - **Grouping.** Each failure of a judged preset is in a group with that preset, its symptom and its causes. No group mixes symptoms, and a preset has only one for each symptom and causes. A group with causes has only steady failures, and a preset's intermittent ones form one group for each symptom. A group's simplest setup is that of one of the preset's failures, and none of the group's failures has a simpler one. Naming the causes, collecting every setup's result, printing the groups and saving their jobs are only tested.
