@@ -1,7 +1,8 @@
 # Notes
 
 ## Open questions
-- **Should the second symptom of an intermittent setup be printed?** It isn't, since the ticket asks for the first. So a setup that crashes and then clicks is only listed under "Crash", even if it's the simplest that clicked.
+- **Should a narrowed setup that its cuts replaced be printed too?** It's only printed if it was planned, since the ticket says that it's replaced. By the ticket's tie-break it's the simpler of the two, so rule 6 takes the cut setup to stand for it.
+- **Should an edge stand if its second size is the reference, whose last render then shows the bug's symptom?** It becomes `edge: not found`, to keep rule 12. Any other edge stands.
 
 ## Rules that must always hold
 1. My render is shifted by the delay that my effect declares, and by nothing else.
@@ -14,6 +15,9 @@
 8. A cause is only named for a setup that showed the same symptom twice.
 9. A setup that failed even once is never counted as matched.
 10. The exit code is 0 only if every planned setup of every preset was compared and matched.
+11. A condition is only cleared of blame by a setup without it that was really rendered, and failed steadily.
+12. Both sizes of an edge were really rendered, they differ by one, and only the first showed the symptom.
+13. Pinpointing hides no failure: each planned setup of a judged preset that fails is still listed under its own symptom.
 
 ## Other rules
 - Only the input and its tail are compared. Extra output is ignored, and a render that stops early counts as silent from there.
@@ -26,9 +30,12 @@
 - A tail is missing if the render falls silent for good before the reference does, having matched until then or until the input ended.
 - Drift is an error that keeps growing, or a slip in time of up to 8,192 samples. A slip that's the same throughout is a wrong declared latency. An undeclared delay that the reference has too isn't noticed.
 - Narrowing only leaves things out, or goes back to the reference's chunk size. It never invents a size or moves an event.
-- Narrowing has no budget, and keeps each reference on disk until its preset ends.
+- Narrowing has no budget, and keeps each reference on disk until its preset ends. With `--pinpoint`, so is the first render of each failing setup that has a reload or a cut.
 - Narrowing follows one symptom, so a bug whose symptom varies with the setup is listed under each.
-- A failure that's met only while narrowing is reported too, and counted as "failed", unless it's steady and the preset already has a steady setup with that symptom that's as simple and needs no other condition.
+- A failure that's met only while narrowing or pinpointing is reported too, and counted as "failed", unless it's steady and the preset already has a steady setup with that symptom that's as simple and needs no other condition. If its reloads turn out to be just cuts, that's asked of the cut setup.
+- An intermittent setup's second symptom isn't printed.
+- A job with cuts spells out its sizes as far as the preset's longest render before pinpointing, so that they cover the declared latency too.
+- A cut setup's sound, and a reference's last render, are compared with the first render of the setup that they're checked against.
 - Each planned reference counts as one setup in "matched" or "failed".
 - A render that changes its input is listed under "Unusable output", unless it also crashes or hangs. The repeat lines share the run's one `input.wav`, so repeating such a render by hand changes that.
 - Time in which the command is paused, as by Ctrl-Z, doesn't count toward a render's timeout.
