@@ -5,8 +5,8 @@ import ./symptoms { Problem }
 // A setup, and what was wrong when it was rendered.
 pub data Finding { setup: Setup, problem: Problem }
 
-// Leaves out more and more of a setup, until no cut keeps its symptom. `attempt` renders a setup,
-// and returns what's steadily wrong with it.
+// Leaves out more and more of a setup, until no omission keeps its symptom. `attempt` renders a
+// setup, and returns what's steadily wrong with it.
 pub fn simplest<E>(
   found: Finding,
   plain_chunk: ChunkSize,
@@ -37,8 +37,8 @@ fn simpler<E>(
       and next.setup.complexity(plain_chunk) < found.setup.complexity(plain_chunk)
   }
 
-  for cut in found.setup.cuts(plain_chunk) {
-    setup = found.setup.without(cut, plain_chunk)
+  for omission in found.setup.omissions(plain_chunk) {
+    setup = found.setup.without(omission, plain_chunk)
     if attempt(setup) is some(problem) and problem.symptom == found.problem.symptom {
       return Finding { setup, problem }
     }

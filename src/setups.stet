@@ -57,43 +57,42 @@ pub fn Setup.is_as_plain_as(self, other: Setup, plain_chunk: ChunkSize) -> Bool 
 pub fn Setup.key(self) -> Text { json.encode(self) }
 
 // A stretch of one of a setup's lists, to be left out.
-pub data Cut { condition: Condition, from: Size, to: Size } where from < to
+pub data Omission { condition: Condition, from: Size, to: Size } where from < to
 
-// Lists the cuts that are worth trying. For each condition that's the whole list, then its halves,
-// and so on down to single items. Control changes come last, since a cut there needs a new
-// reference.
-pub fn Setup.cuts(self, plain_chunk: ChunkSize) -> List<Cut> {
-  var cuts = List<Cut>()
+// Lists what's worth leaving out. For each condition that's the whole list, then its halves, and so
+// on down to single items. Control changes come last, since leaving one out needs a new reference.
+pub fn Setup.omissions(self, plain_chunk: ChunkSize) -> List<Omission> {
+  var omissions = List<Omission>()
   for condition in Condition.all {
     size = @weight(condition, plain_chunk)
     var width = size
     while width > 0 {
       for from in 0..size by width {
-        cuts.push(Cut { condition, from, to: min(from + width, size) })
+        omissions.push(Omission { condition, from, to: min(from + width, size) })
       }
 
       width = if width == 1 { 0 } else { width.ceil_div(2) }
     }
   }
 
-  cuts
+  omissions
 }
 
-pub fn Setup.without(self, cut: Cut, plain_chunk: ChunkSize) -> Setup {
-  require cut.to <= @weight(cut.condition, plain_chunk)
+pub fn Setup.without(self, omission: Omission, plain_chunk: ChunkSize) -> Setup {
+  require omission.to <= @weight(omission.condition, plain_chunk)
   claim result.complexity(plain_chunk) < @complexity(plain_chunk)
 
-  match cut.condition {
+  match omission.condition {
     :chunks => {
-      rest = cut.apply(@chunks)
+      rest = omission.apply(@chunks)
       Setup { ..self, chunks: if rest.is_empty() { [plain_chunk] } else { rest } }
     }
-    :reloads => Setup { ..self, reloads: cut.apply(@reloads) }
-    :changes => Setup { ..self, changes: cut.apply(@changes) }
+    :reloads => Setup { ..self, reloads: omission.apply(@reloads) }
+    :changes => Setup { ..self, changes: omission.apply(@changes) }
   }
 }
 
-fn Cut.apply<T: Copy>(self, items: [T]) -> List<T> { items[..@from] + items[@to..] }
+fn Omission.apply<T: Copy>(self, items: [T]) -> List<T> { items[..@from] + items[@to..] }
 
 pub fn Setup.describe(self) -> Text {
   var parts: List<Text> = ["chunks of {@chunks.map(size => "{size}").join(", ")}"]
