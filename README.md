@@ -55,7 +55,7 @@ It's started as `PROGRAM JOB.json INPUT.wav OUTPUT.wav`, several at a time. [dem
     {"preset":"warm","controls":{"mix":0.5},"chunks":[64],"changes":[{"at":9,"control":"mix","value":0.25}],"reloads":[]}
 
 1. Load the preset, and set its `controls`.
-2. Feed the input in chunks of the listed sizes, round and round. Each change takes effect at its input sample. Just before each reload's sample, save the effect and load that into a new instance.
+2. Feed the input in chunks of the listed sizes, round and round. Each change takes effect at its input sample. Just before each reload's sample, save the effect and load that into a new instance. A reload ends the chunk that it falls in, and the next size follows.
 3. Print the effect's declared delay in samples, as a line such as `latency=32`. With no such line it's 0.
 4. Feed that many more samples of silence, write all of the output unshifted, at the input's rate and with its channels, and exit with 0. The output has to be a regular file, and not a link.
 

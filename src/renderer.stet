@@ -27,14 +27,12 @@ pub data Job is Json {
 
 pub fn Job.new(preset: Preset, setup: Setup) -> Job {
   // The claims on rendering rely on this, since they name a job by calling this function.
-  claim identical(
-    Setup { chunks: result.chunks, changes: result.changes, reloads: result.reloads },
-    setup,
-  )
+  claim result.chunks == if setup.cuts.is_empty() { setup.chunks } else { setup.sizes() }
+  claim identical(result.changes, setup.changes) and result.reloads == setup.reloads
   claim result.preset == preset.name and identical(result.controls, preset.controls)
 
-  Setup { chunks, changes, reloads } = setup
-  Job { preset: preset.name, controls: preset.controls, chunks, changes, reloads }
+  Setup { changes, reloads, .. } = setup
+  Job { preset: preset.name, controls: preset.controls, chunks: setup.sizes(), changes, reloads }
 }
 
 // `failed` is the effect's fault. `cannot_run` isn't, and means that the run can't go on.

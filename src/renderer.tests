@@ -101,3 +101,9 @@ test "a job is written as README.md says" {
     == `{"preset":"warm","controls":{"mix":0.5},"chunks":[64],`
       + `"changes":[{"at":9,"control":"mix","value":0.25}],"reloads":[]}`
 }
+
+test "a job with cuts has no reloads, and spells out its chunk sizes" {
+  setup = Setup { chunks: [64], reloads: [100] }.with_reloads_as_cuts(200)
+  expect json.encode(Job(Preset { name: "warm" }, setup))
+    == `{"preset":"warm","controls":{},"chunks":[64,36,64,64],"changes":[],"reloads":[]}`
+}

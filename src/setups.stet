@@ -9,7 +9,14 @@ pub type Chunks = List<ChunkSize> where it.size > 0, "can't be empty"
 
 pub data Change { at: Frames, control: Text, value: F64 }
 
-pub data Setup is Json { chunks: Chunks, changes: List<Change> = [], reloads: List<Frames> = [] }
+pub data Setup is Json {
+  chunks: Chunks,
+  changes: List<Change> = [],
+  reloads: List<Frames> = [],
+  // A cut ends the chunk that it falls in, as a reload does, but nothing is saved or loaded.
+  cuts: List<Frames> = [],
+  end: Size = 0,  // how far the chunk sizes are spelled out, if there are cuts
+} where not cuts.is_empty() or end == 0
 
 pub table Condition | title: Str {
   chunks            | "chunk size"
@@ -23,7 +30,7 @@ pub fn Setup.reference(self, plain_chunk: ChunkSize) -> Setup {
 }
 
 pub fn Setup.is_reference(self, plain_chunk: ChunkSize) -> Bool {
-  claim result == (@chunks == [plain_chunk] and @reloads.is_empty())
+  claim result == (@chunks == [plain_chunk] and @reloads.is_empty() and @cuts.is_empty())
 
   @weight(:chunks, plain_chunk) == 0 and @reloads.is_empty()
 }
@@ -32,14 +39,21 @@ pub fn Setup.is_reference(self, plain_chunk: ChunkSize) -> Bool {
 // nothing else.
 fn Setup.weight(self, condition: Condition, plain_chunk: ChunkSize) -> Size {
   match condition {
-    :chunks => if @chunks.size == 1 and @chunks[0] == plain_chunk { 0 } else { @chunks.size }
+    :chunks => @pattern_weight(plain_chunk) + @cuts.size
     :reloads => @reloads.size
     :changes => @changes.size
   }
 }
 
+fn Setup.pattern_weight(self, plain_chunk: ChunkSize) -> Size {
+  if @chunks.size == 1 and @chunks[0] == plain_chunk { 0 } else { @chunks.size }
+}
+
+// Fewer items are simpler. Of two setups with as many, one with no cut is the simpler.
 pub fn Setup.complexity(self, plain_chunk: ChunkSize) -> Int {
-  @weight(:chunks, plain_chunk) + @weight(:reloads, plain_chunk) + @weight(:changes, plain_chunk)
+  items =
+    @weight(:chunks, plain_chunk) + @weight(:reloads, plain_chunk) + @weight(:changes, plain_chunk)
+  2 * items + if @cuts.is_empty() { 0 } else { 1 }
 }
 
 pub fn Setup.conditions(self, plain_chunk: ChunkSize) -> List<Condition> {
@@ -56,7 +70,8 @@ pub fn Setup.is_as_plain_as(self, other: Setup, plain_chunk: ChunkSize) -> Bool 
 // Identifies a setup in a Map, and breaks ties in a sort.
 pub fn Setup.key(self) -> Text { json.encode(self) }
 
-// A stretch of one of a setup's lists, to be left out.
+// A stretch of one of a setup's lists, to be left out. The list for chunk size is the pattern,
+// followed by the cuts.
 pub data Omission { condition: Condition, from: Size, to: Size } where from < to
 
 // Lists what's worth leaving out. For each condition that's the whole list, then its halves, and so
@@ -84,8 +99,11 @@ pub fn Setup.without(self, omission: Omission, plain_chunk: ChunkSize) -> Setup 
 
   match omission.condition {
     :chunks => {
-      rest = omission.apply(@chunks)
-      Setup { ..self, chunks: if rest.is_empty() { [plain_chunk] } else { rest } }
+      sizes = @pattern_weight(plain_chunk)
+      rest = @chunks[..min(omission.from, sizes)] + @chunks[min(omission.to, sizes)..]
+      cuts = @cuts[..max(omission.from - sizes, 0)] + @cuts[max(omission.to - sizes, 0)..]
+      chunks: Chunks = if rest.is_empty() { [plain_chunk] } else { rest }
+      Setup { ..self, chunks, cuts, end: if cuts.is_empty() { 0 } else { @end } }
     }
     :reloads => Setup { ..self, reloads: omission.apply(@reloads) }
     :changes => Setup { ..self, changes: omission.apply(@changes) }
@@ -94,9 +112,33 @@ pub fn Setup.without(self, omission: Omission, plain_chunk: ChunkSize) -> Setup 
 
 fn Omission.apply<T: Copy>(self, items: [T]) -> List<T> { items[..@from] + items[@to..] }
 
+// Turns every reload into a cut. `end` is the length of the render, with its latency.
+pub fn Setup.with_reloads_as_cuts(self, end: Size) -> Setup {
+  require not @reloads.is_empty()
+
+  Setup { chunks: @chunks, changes: @changes, cuts: @cuts + @reloads, end }
+}
+
+// The sizes that a renderer is given. It knows nothing of cuts, so with those every chunk is
+// listed.
+pub fn Setup.sizes(self) -> Chunks {
+  if @cuts.is_empty() { return @chunks }
+  cuts = @cuts.sorted()
+  var sizes = List<ChunkSize>(), at = 0, next = 0
+  loop {
+    while next < cuts.size and cuts[next] <= at { next += 1 }
+    whole = @chunks[sizes.size % @chunks.size]
+    size = if cuts.get(next) is some(cut) { min(whole, cut - at) } else { whole }
+    sizes.push(size)
+    at += size
+    if at >= @end { return sizes }
+  }
+}
+
 pub fn Setup.describe(self) -> Text {
   var parts: List<Text> = ["chunks of {@chunks.map(size => "{size}").join(", ")}"]
   for change in @changes { parts.push("{change.control}={change.value} at {change.at}") }
   for at in @reloads { parts.push("reload at {at}") }
+  for at in @cuts { parts.push("cut at {at}") }
   parts.join("; ")
 }
