@@ -23,6 +23,7 @@ pub data Judge {
   plan: read Plan,
   preset: read Preset,
   shelf: Path,  // References are kept on disk, since narrowing may need a great many.
+  pinpoints: Bool = false,
 }
 
 pub fn Judge.outcome(self, setup: Setup) -> Outcome {
@@ -104,7 +105,7 @@ fn Judge.render_reference(self, setup: Setup) -> Outcome {
     return :disagreed(mismatch)
   }
 
-  io.save(@shelved(setup), bytes.encode(first), durable: false)
+  @shelve(setup, first)
   :matched
 }
 
@@ -128,7 +129,9 @@ fn Judge.render_trial(self, setup: Setup, against: Setup) -> Outcome {
     }
   }
 
-  problem = @find_problem(setup, against) else return :matched
+  // Pinpointing compares the sound of a setup's reloads with that of its cuts.
+  keeps_sound = @pinpoints and not (setup.reloads.is_empty() and setup.cuts.is_empty())
+  problem = @find_problem(setup, against, keeps_sound) else return :matched
   again = @find_problem(setup, against) else return :intermittent(problem)
   failure(problem, again)
 }
@@ -138,15 +141,16 @@ fn failure(first: Problem, second: Problem) -> Outcome {
   if first.symptom == second.symptom { :failed(first) } else { :intermittent(first) }
 }
 
-// Renders a trial once, and says what's wrong with it.
-fn Judge.find_problem(self, setup: Setup, against: Setup) -> Problem? {
+// Renders a trial once, and says what's wrong with it. With `keeps_sound`, one that differs from
+// its reference is shelved.
+fn Judge.find_problem(self, setup: Setup, against: Setup, keeps_sound: Bool = false) -> Problem? {
   claim before Renderer.render(job) { identical(job, Job(@preset, setup)) }
-  claim before Judge.load_reference(_, loaded) { identical(loaded, against) }
+  claim before Judge.load(_, loaded) { identical(loaded, against) }
 
   // A trial matches exactly when it's within the plan's own tolerance, to the end of the tail.
   claim if succeeds {
     Renderer.render.calls is [call] and match call.result {
-      some(:rendered(trial)) => any Judge.load_reference(_, _) returned reference {
+      some(:rendered(trial)) => any Judge.load(_, _) returned reference {
         match compare.first_mismatch(reference, trial, @plan.standard) {
           some(mismatch) => result is some(problem) and identical(problem.mismatch, mismatch)
           none => result is none
@@ -159,13 +163,27 @@ fn Judge.find_problem(self, setup: Setup, against: Setup) -> Problem? {
 
   standard = @plan.standard
   trial = @render(setup) catch Problem(problem) { return problem }
-  reference = @load_reference(against)
-  cores.compute(() => symptoms.diagnose(reference, trial, standard)) else fail NoAnswer {}
+  reference = @load(against)
+  problem = cores.compute(() => symptoms.diagnose(reference, trial, standard)) else fail NoAnswer {}
+  if keeps_sound and problem is not none { @shelve(setup, trial) }
+  problem
 }
 
-fn Judge.load_reference(self, reference: Setup) -> Render {
-  bytes.try_decode<Render>(io.read(@shelved(reference)))
-    else fail CannotRun { message: "a reference's temporary file was damaged" }
+// Whether two trials whose sound was kept agree within the tolerance.
+pub fn Judge.sound_alike(self, one: Setup, other: Setup) -> Bool {
+  semaphore.with_permit(Slots, () => {
+    compare.first_mismatch(@load(one), @load(other), @plan.standard) is none
+  })
+}
+
+fn Judge.shelve(self, setup: Setup, render: Render) {
+  io.save(@shelved(setup), bytes.encode(render), durable: false)
+}
+
+fn Judge.load(self, setup: Setup) -> Render {
+  kind = if setup.is_reference(@plan.plain_chunk) { "reference" } else { "trial" }
+  bytes.try_decode<Render>(io.read(@shelved(setup)))
+    else fail CannotRun { message: "a {kind}'s temporary file was damaged" }
 }
 
 fn Judge.render_in_full(self, setup: Setup) -> Render {
@@ -176,16 +194,17 @@ fn Judge.render_in_full(self, setup: Setup) -> Render {
 
 fn Judge.render(self, setup: Setup) -> Render {
   match take Renderer.render(Job(@preset, setup)) {
-    :rendered(render) => render
+    :rendered(render) => {
+      Known.note_length(render.audio.frames())
+      render
+    }
     :failed(problem) => fail problem
     :cannot_run(message) => fail CannotRun { message }
     :timed_out | :canceled | :malformed => fail NoAnswer {}
   }
 }
 
-fn Judge.shelved(self, reference: Setup) -> Path {
-  "{@shelf}/{codec.hex(sha256.sha256(reference.key()))}"
-}
+fn Judge.shelved(self, setup: Setup) -> Path { "{@shelf}/{codec.hex(sha256.sha256(setup.key()))}" }
 
 // What keeps the renderer's answer from being used as a reference.
 spec fn flaw(answer: Renderer.render, standard: Standard) -> Problem? {

@@ -21,6 +21,7 @@ pub type Ledger {
   failed: List<Finding> = [],
   intermittent: List<Setup> = [],
   first_disagreement: Disagreement? = none,
+  longest: Size = 0,  // the most frames that a render has had, with its latency
 }
   claim if @first_disagreement is none {
     every _, outcome in @outcomes { outcome is not :disagreed(_) }
@@ -33,6 +34,8 @@ pub shared port Known = Ledger {
   findings,
   intermittent_setups,
   disagreement,
+  note_length,
+  longest_render,
 }
 
 const recorded = tasks.Notify.new()
@@ -65,6 +68,10 @@ pub fn Ledger.findings(self) -> List<Finding> { @failed }
 pub fn Ledger.intermittent_setups(self) -> List<Setup> { @intermittent }
 
 pub fn Ledger.disagreement(self) -> Disagreement? { @first_disagreement }
+
+fn Ledger.note_length(edit self, frames: Size) { @longest = max(@longest, frames) }
+
+fn Ledger.longest_render(self) -> Size { @longest }
 
 // Returns a setup's outcome. The first task to ask calls `work` for it, and the rest wait for that.
 pub fn once<E>(setup: Setup, work: fn() -> Outcome fails E) -> Outcome {

@@ -25,6 +25,7 @@ data Options {
   out: cli.File?,         // where each run gets a folder (default: samesound-out)
   jobs: Jobs?,            // how many renders to run at once (default: one for each core)
   timeout: Timeout = 1m,  // a render that takes longer is a hang
+  pinpoint: Bool,         // spend more renders on finding each bug's real cause
 }
 
 Options is cli.Cli {
@@ -119,7 +120,10 @@ fn check_effect(options: Options) -> u8 {
 
   (plan, program) = prepare(options)
   jobs = options.jobs else cores.count()
-  results = with Renderer = program { session.run(plan, jobs, program.folder.path) }
+  results = with Renderer = program {
+    session.run(plan, jobs, program.folder.path, options.pinpoint)
+  }
+
   findings = Report(results, plan.plain_chunk)
   var commands = List<Text>()
   for index, bug in findings.bugs { commands.push(save_jobs(bug, index + 1, plan, program)) }

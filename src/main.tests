@@ -44,6 +44,15 @@ test "a failed reference gives exit code 1, however many setups it cancels" {
   expect run_on("--plan plan.json", "plan.json", `{"reloads":[[1],[2],[3]]}`) == crashed(23)
 }
 
+test "a failed reference has nothing to pinpoint" {
+  expect run_on("--pinpoint", "unused", "") == crashed()
+}
+
+test "a plan can't ask for cuts" {
+  ended = run_on("--plan plan.json --pinpoint", "plan.json", `{"cuts":[[24000]]}`)
+  expect ended.exit_code == 2 and ended.stdout == "" and ended.stderr.contains("in the plan")
+}
+
 // A WAV file of 16-bit stereo.
 fn pcm(samples: [u16]) -> List<u8> {
   var file = concat(["RIFF", u32(36 + 2 * samples.size).le_bytes(), "WAVEfmt "])

@@ -6,6 +6,7 @@ import tasks
 import ./judge { Judge, Slots }
 import ./ledger { Disagreement, Known, Ledger, Outcome }
 import ./narrow { Finding }
+import ./pinpoint
 import ./plans { Plan, Preset }
 import ./setups { ChunkSize, Setup }
 
@@ -13,7 +14,7 @@ pub data PresetResult { preset: Preset, verdict: Verdict }
 
 pub type Verdict = unrepeatable(Disagreement) | judged(Tally)
 
-// Each planned setup is counted once. The failures end with those that only narrowing came across.
+// Each planned setup is counted once. The failures end with those that weren't planned.
 pub data Tally { matched: Size = 0, canceled: List<Setup> = [], failures: List<Failure> = [] }
 
 // An intermittent failure isn't narrowed, so it's its own simplest.
@@ -21,7 +22,7 @@ pub data Failure { found: Finding, simplest: Finding, is_intermittent: Bool = fa
   where found.problem.symptom == simplest.problem.symptom
 
 // Returns the results in the plan's order, with at most `jobs` renders running at once.
-pub fn run(plan: Plan, jobs: Size, scratch: Path) -> List<PresetResult> {
+pub fn run(plan: Plan, jobs: Size, scratch: Path, pinpoints: Bool = false) -> List<PresetResult> {
   claim before Judge.outcome(referee, _) { identical(referee.plan, plan) }
 
   // Each preset has a result, which is the verdict on that preset.
@@ -39,7 +40,7 @@ pub fn run(plan: Plan, jobs: Size, scratch: Path) -> List<PresetResult> {
     // More presets at once would be no faster, and each keeps its references until it ends.
     tasks.map(plan.presets, max_tasks: jobs, preset => {
       verdict = file_changes.with_temp_folder_in(scratch, (name, _) => {
-        referee = Judge { plan, preset, shelf: "{scratch}/{name}" }
+        referee = Judge { plan, preset, shelf: "{scratch}/{name}", pinpoints }
         with Known = Ledger.new() { check_preset(referee) }
       })
 
@@ -68,6 +69,8 @@ fn check_preset(referee: Judge) -> Verdict {
     tally.add(check_setup(referee, setup))
   }
 
+  if referee.pinpoints { pinpoint_failures(referee, edit tally) }
+
   // No search goes through an intermittent failure, so each one that was met stands for itself.
   planned = Set.of(referee.plan.setups.map(setup => setup.key()))
   for setup in Known.intermittent_setups().sorted_by(setup => setup.key()) {
@@ -82,6 +85,27 @@ fn check_preset(referee: Judge) -> Verdict {
   }
 }
 
+// Pinpoints each failure, and adds those that it meets on the way.
+fn pinpoint_failures(referee: Judge, edit tally: Tally) {
+  // It's read once, while nothing is rendering, so that no job depends on which finished first.
+  end = Known.longest_render()
+  plain_chunk = referee.plan.plain_chunk
+  tally.failures = tasks.map(tally.failures, failure => pinpoint.refine(referee, failure, end))
+
+  // A setup with reloads isn't explained by one with cuts, until its own turn out to be cuts too.
+  var followed = Set.of(tally.failures.map(failure => failure.found.setup.key()))
+  while tally.unexplained(findings_except(followed), plain_chunk) is some(setup) {
+    followed.add(setup.key())
+    :failed(narrowed) = check_setup(referee, setup) else panic("a finding is a setup that failed")
+    failure = pinpoint.refine(referee, narrowed, end)
+    if not tally.explains(failure.simplest, plain_chunk) { tally.failures.push(failure) }
+  }
+}
+
+fn findings_except(keys: Set<Text>) -> List<Finding> {
+  Known.findings().filter(finding => not keys.has(finding.setup.key()))
+}
+
 fn Tally.add(edit self, checked: Checked) {
   match checked {
     :matched => @matched += 1
@@ -93,13 +117,16 @@ fn Tally.add(edit self, checked: Checked) {
 // Returns the simplest setup that failed in a way that no steady failure so far accounts for. The
 // choice doesn't depend on the order of `findings`.
 fn Tally.unexplained(self, findings: [Finding], plain_chunk: ChunkSize) -> Setup? {
-  left = findings.filter(finding => not @failures.any(failure => {
+  left = findings.filter(finding => not @explains(finding, plain_chunk))
+  left.min_by(finding => (finding.setup.complexity(plain_chunk), finding.setup.key()))?.setup
+}
+
+fn Tally.explains(self, finding: Finding, plain_chunk: ChunkSize) -> Bool {
+  @failures.any(failure => {
     not failure.is_intermittent
       and failure.simplest.problem.symptom == finding.problem.symptom
       and failure.simplest.setup.is_as_plain_as(finding.setup, plain_chunk)
-  }))
-
-  left.min_by(finding => (finding.setup.complexity(plain_chunk), finding.setup.key()))?.setup
+  })
 }
 
 fn check_setup(referee: Judge, setup: Setup) -> Checked {

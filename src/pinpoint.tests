@@ -1,0 +1,146 @@
+import system { FakeDisk, FakeLog }
+import unix { FakeProcess }
+import ./audio { Audio }
+import ./compare { Render }
+import ./fake_effect { Activity, Renders }
+import ./plans
+import ./renderer { Job, Renderer }
+import ./report { Report }
+import ./session
+import ./symptoms { Problem }
+
+with Fs, Disk, FileInfo, FileControl = FakeDisk.new(),
+  Log = FakeLog.new(),
+  Process = FakeProcess.new(),
+  Renders = Activity.new(),
+  Renderer = ChunkedEffect {}
+
+// A host that feeds its effect in chunks, as README.md says. Each word in a preset's name turns on
+// a bug.
+data ChunkedEffect {}
+
+ChunkedEffect is Renderer {
+  fn render(self, job: Job) -> Renderer.render {
+    _ = Renders.start(job)
+    Renders.end()
+    bugs = job.preset.words().list()
+    latency = if bugs.has("delays") { 30 } else { 0 }
+    var samples = List.filled(latency, F32(0.0)) + List.filled(120, F32(0.5))
+    for (from, to) in chunks_of(job, samples.size) {
+      is_short = to - from < 7 and to < samples.size
+      if is_short and bugs.has("crashes") {
+        return :failed(Problem { symptom: :crash, detail: "" })
+      }
+
+      if is_short and bugs.has("clicks") { samples[to - 1] = 0.25 }
+      if is_short and bugs.has("overflows") { samples[to - 1] = F32.nan() }
+    }
+
+    for at in job.reloads {
+      if bugs.has("pops") { samples[at] = 0.25 }
+      if bugs.has("rounds") { samples[at] += 0.000_001 }
+    }
+
+    if bugs.has("flakes") and job.chunks.size > 1 and times_rendered(job) == 2 {
+      return :failed(Problem { symptom: :hang, detail: "" })
+    }
+
+    :rendered(Render { audio: Audio { rate: 1000, channels: 1, samples }, latency })
+  }
+}
+
+fn chunks_of(job: Job, length: Size) -> List<(Int, Int)> {
+  var chunks = List<(Int, Int)>(), from = 0
+  while from < length {
+    reload = job.reloads.first_where(at => at > from) else length
+    to = min(from + job.chunks[chunks.size % job.chunks.size], reload)
+    chunks.push((from, to))
+    from = to
+  }
+
+  chunks
+}
+
+fn times_rendered(job: Job) -> Int { Renders.jobs().count(other => other == job) }
+
+// Returns the report's lines, without those that only describe a problem or repeat it.
+fn pinpointed(preset: Str, fields: Str) -> List<Text> {
+  text =
+    "\{\"tail\": 20, \"reference_chunk\": 8, \"presets\": [\{\"name\": \"{preset}\"}], {fields}}"
+  plan = plans.parse(text, Audio { rate: 1000, channels: 1, samples: List.filled(100, F32(0.5)) })
+  findings = Report(session.run(plan, 3, ".", pinpoints: true), 8)
+  findings.text(findings.bugs.map(_ => ""))
+    .lines()
+    .filter(line => not line.is_empty() and not line.starts_with("      "))
+    .map(line => line.trim().replace(preset, "it"))
+}
+
+const one_reload = `"chunks": [], "reloads": [[43]]`
+
+test "a reload that only cuts a chunk short isn't blamed" {
+  expect pinpointed(each("clicks", "clicks rounds"), one_reload) == [
+    "Click",
+    "#1 it, caused by chunk size",
+    "simplest: chunks of 8; cut at 43",
+    "also: chunks of 8; reload at 43 (sample 42, channel 1)",
+    "Presets",
+    "it: 1 matched, 1 failed",
+  ]
+}
+
+test "a reload stays to blame if its cut sounds right" {
+  expect pinpointed("pops", one_reload) == [
+    "Click",
+    "#1 it, caused by save and reload",
+    "simplest: chunks of 8; reload at 43",
+    "Presets",
+    "it: 1 matched, 1 failed",
+  ]
+}
+
+test "a cut that has the same symptom but another sound is a bug of its own" {
+  expect pinpointed("clicks pops", one_reload) == [
+    "Click",
+    "#1 it, caused by save and reload",
+    "simplest: chunks of 8; reload at 43",
+    "#2 it, caused by chunk size",
+    "simplest: chunks of 8; cut at 43",
+    "Presets",
+    "it: 1 matched, 2 failed",
+  ]
+}
+
+test "where there's no sound to compare, the same symptom is enough" {
+  lines = pinpointed(each("crashes pops", "overflows pops"), one_reload)
+  expect lines[1..3] == ["#1 it, caused by chunk size", "simplest: chunks of 8; cut at 43"]
+  expect lines.last() == "it: 1 matched, 1 failed"
+}
+
+test "an intermittent cut clears nothing, and is reported" {
+  expect pinpointed("clicks flakes", one_reload) == [
+    "Click",
+    "#1 it, caused by save and reload",
+    "simplest: chunks of 8; reload at 43",
+    "#2 it, intermittent",
+    "simplest: chunks of 8; cut at 43",
+    "Presets",
+    "it: 1 matched, 2 failed",
+  ]
+}
+
+test "the setups that narrowing went through aren't counted, once cuts replace their reloads" {
+  expect pinpointed("clicks", `"chunks": [], "reloads": [[11, 22, 33, 45]]`) == [
+    "Click",
+    "#1 it, caused by chunk size",
+    "simplest: chunks of 8; cut at 45",
+    "also: chunks of 8; reload at 11; reload at 22; reload at 33; reload at 45 (sample 10, channel 1)",
+    "Presets",
+    "it: 1 matched, 1 failed",
+  ]
+}
+
+// The render has 150 samples: 100 of input, 20 of tail and 30 of latency.
+test "a cut's job covers the declared latency" {
+  _ = pinpointed("clicks delays", one_reload)
+  expect Renders.jobs().any(job => job.chunks == List.filled(5, 8) + [3] + List.filled(14, 8))
+}
