@@ -1,11 +1,16 @@
 // Gathers the failures that look like one bug.
 import ./narrow { Finding }
 import ./session { Failure }
-import ./setups { ChunkSize, Condition }
+import ./setups { ChunkSize, Condition, Setup }
 
-// A preset's failures that have one symptom, and that were narrowed to the same conditions. Its
-// intermittent ones form a group of their own, whose causes are none.
-pub data Group { causes: List<Condition>?, simplest: Finding, members: List<Finding> }
+// A preset's failures that have one symptom, and the same causes. Its intermittent ones form
+// a group of their own, whose causes are none.
+pub data Group {
+  causes: List<Condition>?,
+  simplest: Finding,
+  same_start: Setup?,  // that of the simplest failure
+  members: List<Finding>,
+}
 
 pub fn gather(failures: [Failure], plain_chunk: ChunkSize) -> List<Group> {
   claim result.sum(group => group.members.size) == failures.size
@@ -19,7 +24,9 @@ pub fn gather(failures: [Failure], plain_chunk: ChunkSize) -> List<Group> {
   claim every group in result {
     every member in group.members { member.problem.symptom == group.simplest.problem.symptom }
       and any failure in failures {
-        identical(failure.simplest, group.simplest) and has_causes_of(group, failure, plain_chunk)
+        identical(failure.simplest, group.simplest)
+          and identical(failure.same_start, group.same_start)
+          and has_causes_of(group, failure, plain_chunk)
       }
   }
 
@@ -42,15 +49,15 @@ pub fn gather(failures: [Failure], plain_chunk: ChunkSize) -> List<Group> {
 
   var groups = List<Group>()
   for failure in failures {
-    Failure { found, simplest, is_intermittent } = failure
-    causes = if is_intermittent { none } else { some(simplest.setup.conditions(plain_chunk)) }
+    Failure { found, simplest, same_start, .. } = failure
+    causes = failure.causes(plain_chunk)
     symptom = found.problem.symptom
     if groups.find_where(
       group => group.simplest.problem.symptom == symptom and group.causes == causes
     ) is some(at) {
       groups[at].add(failure, plain_chunk)
     } else {
-      groups.push(Group { causes, simplest, members: [found] })
+      groups.push(Group { causes, simplest, same_start, members: [found] })
     }
   }
 
@@ -61,6 +68,7 @@ fn Group.add(edit self, failure: Failure, plain_chunk: ChunkSize) {
   @members.push(failure.found)
   if failure.simplest.setup.complexity(plain_chunk) < @simplest.setup.complexity(plain_chunk) {
     @simplest = failure.simplest
+    @same_start = failure.same_start
   }
 }
 
@@ -74,8 +82,8 @@ pub spec fn stands_for(group: Group, failure: Failure, plain_chunk: ChunkSize) -
 
 spec fn has_causes_of(group: Group, failure: Failure, plain_chunk: ChunkSize) -> Bool {
   match group.causes {
-    some(causes) =>
-      not failure.is_intermittent and causes == failure.simplest.setup.conditions(plain_chunk)
+    some(causes) => not failure.is_intermittent
+      and causes == (failure.same_start else failure.simplest.setup).conditions(plain_chunk)
     none => failure.is_intermittent
   }
 }

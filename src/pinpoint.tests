@@ -41,6 +41,20 @@ ChunkedEffect is Renderer {
       if bugs.has("rounds") { samples[at] += 0.000_001 }
     }
 
+    if job.chunks.has(12) {
+      is_worse = not job.reloads.is_empty() or not job.changes.is_empty()
+      if bugs.has("ticks") {
+        samples[if bugs.has("early") and is_worse { 9 } else { 10 }] = 0.6
+      }
+
+      if bugs.has("fades") and not job.reloads.is_empty() {
+        for at in 20..120 { samples[at] -= F32(F64(at) / 400.0) }
+      }
+
+      if bugs.has("spikes") and not job.changes.is_empty() { samples[100] = F32.nan() }
+      if bugs.has("wavers") and not is_worse and times_rendered(job) == 2 { samples[10] = 0.5 }
+    }
+
     if bugs.has("flakes") and job.chunks.size > 1 and times_rendered(job) == 2 {
       return :failed(Problem { symptom: :hang, detail: "" })
     }
@@ -143,4 +157,38 @@ test "the setups that narrowing went through aren't counted, once cuts replace t
 test "a cut's job covers the declared latency" {
   _ = pinpointed("clicks delays", one_reload)
   expect Renders.jobs().any(job => job.chunks == List.filled(5, 8) + [3] + List.filled(14, 8))
+}
+
+const twelves = `"chunks": [[12]], "reloads": [[48]]`
+
+test "a condition that only changes the symptom isn't a cause" {
+  expect pinpointed("ticks fades", twelves) == [
+    "Drift",
+    "#1 it, caused by chunk size",
+    "simplest: chunks of 12; reload at 48",
+    "same start: chunks of 12",
+    "Click",
+    "#2 it, caused by chunk size",
+    "simplest: chunks of 12",
+    "Presets",
+    "it: 2 matched, 2 failed",
+  ]
+}
+
+test "it stays a cause if the rest fails at another sample, or intermittently" {
+  expect pinpointed(each("ticks fades early", "ticks fades wavers"), twelves)[1..4] == [
+    "#1 it, caused by chunk size + save and reload",
+    "simplest: chunks of 12; reload at 48",
+    "Click",
+  ]
+}
+
+test "control changes are cleared in the same way" {
+  changes = `"changes": [[{"at": 5, "control": "mix", "value": 1}]]`
+  expect pinpointed("ticks spikes", "{twelves}, {changes}")[..4] == [
+    "NaN or infinite samples",
+    "#1 it, caused by chunk size",
+    "simplest: chunks of 12; mix=1 at 5",
+    "same start: chunks of 12",
+  ]
 }

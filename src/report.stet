@@ -79,7 +79,7 @@ pub fn Report.text(self, commands: [Text]) -> Text {
 }
 
 fn Bug.lines(self, number: Int, command: Str) -> List<Text> {
-  Group { causes, simplest, members } = @group
+  Group { causes, simplest, same_start, members } = @group
   cause: Text = match causes {
     none => "intermittent"
     some([]) => "even in plain playback"
@@ -92,6 +92,7 @@ fn Bug.lines(self, number: Int, command: Str) -> List<Text> {
     "      {describe_problem(simplest.problem)}",
     "      repeat: {command}",
   ]
+  if same_start is some(left) { lines.push("    same start: {left.describe()}") }
   for member in members {
     if member.setup == simplest.setup { continue }
     brief = if member.problem.mismatch is some(mismatch) {

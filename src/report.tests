@@ -113,6 +113,29 @@ test "a symptom's intermittent failures are one bug, apart from its steady ones"
       """
 }
 
+test "bugs are grouped by the causes that remain, and give their simplest failure's same start" {
+  plain = click(Setup { chunks: [5, 3, 2] }, 3)
+  cleared = click(Setup { chunks: [3], reloads: [30] }, 3)
+  failures: List<Failure> = [
+    Failure { found: plain, simplest: plain },
+    Failure { found: cleared, simplest: cleared, same_start: Setup { chunks: [3] } },
+  ]
+  tally = Tally { failures: each(failures, failures.reversed()) }
+  expect Report([result_of("warm", :judged(tally))], 8).text(["one"]) == """
+    Click
+      #1 warm, caused by chunk size
+        simplest: chunks of 3; reload at 30
+          first differs at sample 3, channel 2: 0.5 instead of 0.25; loud
+          repeat: one
+        same start: chunks of 3
+        also: chunks of 5, 3, 2 (sample 3, channel 2)
+
+    Presets
+      warm: 0 matched, 2 failed
+
+    """
+}
+
 test "a run is clean only if every preset was judged, and none failed" {
   clean = result_of("clean", :judged(Tally { matched: 1 }))
   expect Report([clean], 8).is_clean()

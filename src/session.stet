@@ -8,7 +8,7 @@ import ./ledger { Disagreement, Known, Ledger, Outcome }
 import ./narrow { Finding }
 import ./pinpoint
 import ./plans { Plan, Preset }
-import ./setups { ChunkSize, Setup }
+import ./setups { ChunkSize, Condition, Setup }
 
 pub data PresetResult { preset: Preset, verdict: Verdict }
 
@@ -18,8 +18,17 @@ pub type Verdict = unrepeatable(Disagreement) | judged(Tally)
 pub data Tally { matched: Size = 0, canceled: List<Setup> = [], failures: List<Failure> = [] }
 
 // An intermittent failure isn't narrowed, so it's its own simplest.
-pub data Failure { found: Finding, simplest: Finding, is_intermittent: Bool = false }
-  where found.problem.symptom == simplest.problem.symptom
+pub data Failure {
+  found: Finding,
+  simplest: Finding,
+  is_intermittent: Bool = false,
+  same_start: Setup? = none,  // what was left, if pinpointing cleared one of simplest's conditions
+} where found.problem.symptom == simplest.problem.symptom
+
+pub fn Failure.causes(self, plain_chunk: ChunkSize) -> List<Condition>? {
+  if @is_intermittent { return none }
+  (@same_start else @simplest.setup).conditions(plain_chunk)
+}
 
 // Returns the results in the plan's order, with at most `jobs` renders running at once.
 pub fn run(plan: Plan, jobs: Size, scratch: Path, pinpoints: Bool = false) -> List<PresetResult> {

@@ -112,6 +112,13 @@ pub fn Setup.without(self, omission: Omission, plain_chunk: ChunkSize) -> Setup 
 
 fn Omission.apply<T: Copy>(self, items: [T]) -> List<T> { items[..@from] + items[@to..] }
 
+// Leaves out the whole of a condition. Returns none if the setup doesn't have it.
+pub fn Setup.without_any(self, condition: Condition, plain_chunk: ChunkSize) -> Setup? {
+  size = @weight(condition, plain_chunk)
+  if size == 0 { return none }
+  @without(Omission { condition, from: 0, to: size }, plain_chunk)
+}
+
 // Turns every reload into a cut. `end` is the length of the render, with its latency.
 pub fn Setup.with_reloads_as_cuts(self, end: Size) -> Setup {
   require not @reloads.is_empty()
