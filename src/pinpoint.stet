@@ -1,9 +1,13 @@
 // The experiments that `--pinpoint` makes on a failure, once it has been narrowed.
+import ./groups { Group }
 import ./judge { Judge }
 import ./narrow { Finding }
 import ./session { Failure }
-import ./setups { Condition, Setup }
+import ./setups { ChunkSize, Condition, Setup }
 import ./symptoms { Symptom }
+
+// Two neighboring chunk sizes, of which only the first shows a bug's symptom.
+pub type Edge = between(showing: ChunkSize, other: ChunkSize) | not_found
 
 // `end` is the length of a render, with its latency.
 pub fn refine(referee: Judge, failure: Failure, end: Size) -> Failure {
@@ -45,4 +49,35 @@ fn same_start(referee: Judge, found: Finding) -> Setup? {
   }
 
   left
+}
+
+pub fn has_edge(bug: Group) -> Bool {
+  setup = bug.simplest.setup
+  bug.causes is some(causes)
+    and causes.has(:chunks)
+    and setup.chunks.size == 1
+    and setup.cuts.is_empty()
+}
+
+// Searches between a bug's one chunk size and the reference's.
+pub fn find_edge(referee: Judge, bug: Finding) -> Edge {
+  var showing = bug.setup.chunks[0], other = referee.plan.plain_chunk
+  if shows_symptom(referee, bug, other) != false { return :not_found }
+  while (showing - other).abs() > 1 {
+    halfway = (showing + other) / 2
+    is_shown = shows_symptom(referee, bug, halfway) else return :not_found
+    if is_shown { showing = halfway } else { other = halfway }
+  }
+
+  :between(showing, other)
+}
+
+// Whether a bug's setup keeps its symptom with another chunk size. Returns none if that can't be
+// told.
+fn shows_symptom(referee: Judge, bug: Finding, size: ChunkSize) -> Bool? {
+  match referee.outcome(Setup { ..bug.setup, chunks: [size] }) {
+    :matched => false
+    :failed(problem) => problem.symptom == bug.problem.symptom
+    :intermittent(_) | :disagreed(_) | :canceled => none
+  }
 }

@@ -15,6 +15,9 @@ with Fs, Disk, FileInfo, FileControl = FakeDisk.new(),
   Renders = Activity.new(),
   Renderer = ChunkedEffect {}
 
+const crash = Problem { symptom: :crash, detail: "" }
+const hang = Problem { symptom: :hang, detail: "" }
+
 // A host that feeds its effect in chunks, as README.md says. Each word in a preset's name turns on
 // a bug.
 data ChunkedEffect {}
@@ -28,10 +31,7 @@ ChunkedEffect is Renderer {
     var samples = List.filled(latency, F32(0.0)) + List.filled(120, F32(0.5))
     for (from, to) in chunks_of(job, samples.size) {
       is_short = to - from < 7 and to < samples.size
-      if is_short and bugs.has("crashes") {
-        return :failed(Problem { symptom: :crash, detail: "" })
-      }
-
+      if is_short and bugs.has("crashes") { return :failed(crash) }
       if is_short and bugs.has("clicks") { samples[to - 1] = 0.25 }
       if is_short and bugs.has("overflows") { samples[to - 1] = F32.nan() }
     }
@@ -39,6 +39,14 @@ ChunkedEffect is Renderer {
     for at in job.reloads {
       if bugs.has("pops") { samples[at] = 0.25 }
       if bugs.has("rounds") { samples[at] += 0.000_001 }
+    }
+
+    size = job.chunks[0]
+    if bugs.has("trips") and size == 22 and times_rendered(job) == 1 { return :failed(hang) }
+    if bugs.has("bursts") and size > 20 { return :failed(crash) }
+    if bugs.has("crackles") and 15 <= size <= 20 { samples[10] = 0.6 }
+    if bugs.has("slips") and size == 8 and job.reloads == [48] and times_rendered(job) == 1 {
+      return :failed(hang)
     }
 
     if job.chunks.has(12) {
@@ -56,7 +64,7 @@ ChunkedEffect is Renderer {
     }
 
     if bugs.has("flakes") and job.chunks.size > 1 and times_rendered(job) == 2 {
-      return :failed(Problem { symptom: :hang, detail: "" })
+      return :failed(hang)
     }
 
     :rendered(Render { audio: Audio { rate: 1000, channels: 1, samples }, latency })
@@ -167,9 +175,11 @@ test "a condition that only changes the symptom isn't a cause" {
     "#1 it, caused by chunk size",
     "simplest: chunks of 12; reload at 48",
     "same start: chunks of 12",
+    "edge: chunks of 12 show it, but not 11",
     "Click",
     "#2 it, caused by chunk size",
     "simplest: chunks of 12",
+    "edge: chunks of 12 show it, but not 11",
     "Presets",
     "it: 2 matched, 2 failed",
   ]
@@ -179,7 +189,7 @@ test "it stays a cause if the rest fails at another sample, or intermittently" {
   expect pinpointed(each("ticks fades early", "ticks fades wavers"), twelves)[1..4] == [
     "#1 it, caused by chunk size + save and reload",
     "simplest: chunks of 12; reload at 48",
-    "Click",
+    "edge: chunks of 12 show it, but not 11",
   ]
 }
 
@@ -191,4 +201,58 @@ test "control changes are cleared in the same way" {
     "simplest: chunks of 12; mix=1 at 5",
     "same start: chunks of 12",
   ]
+}
+
+const long_chunks = `"chunks": [[64]], "reloads": []`
+
+test "an edge is found by halving, and the sizes on the way aren't counted" {
+  expect pinpointed("bursts", long_chunks) == [
+    "Crash",
+    "#1 it, caused by chunk size",
+    "simplest: chunks of 64",
+    "edge: chunks of 21 show it, but not 20",
+    "Presets",
+    "it: 1 matched, 1 failed",
+  ]
+  expect Set.of(Renders.jobs().map(job => job.chunks[0])).keys() == [8, 64, 36, 22, 15, 18, 20, 21]
+}
+
+test "an edge may be below the reference's size" {
+  expect pinpointed("crashes", `"chunks": [[1]], "reloads": []`)[3]
+    == "edge: chunks of 6 show it, but not 7"
+}
+
+test "a size with another symptom is the other end, and is a bug with its own edge" {
+  expect pinpointed("bursts crackles", long_chunks) == [
+    "Crash",
+    "#1 it, caused by chunk size",
+    "simplest: chunks of 64",
+    "edge: chunks of 21 show it, but not 20",
+    "Click",
+    "#2 it, caused by chunk size",
+    "simplest: chunks of 15",
+    "edge: chunks of 15 show it, but not 14",
+    "Presets",
+    "it: 1 matched, 2 failed",
+  ]
+}
+
+test "an intermittent size stops the search" {
+  expect pinpointed("bursts trips", long_chunks) == [
+    "Crash",
+    "#1 it, caused by chunk size",
+    "simplest: chunks of 64",
+    "edge: not found",
+    "Hang",
+    "#2 it, intermittent",
+    "simplest: chunks of 22",
+    "Presets",
+    "it: 1 matched, 2 failed",
+  ]
+}
+
+test "so does the reference's size, with the rest of the bug's setup" {
+  lines = pinpointed("ticks fades slips", twelves)
+  expect lines.filter(line => line.starts_with("edge"))
+    == ["edge: not found", "edge: chunks of 12 show it, but not 11"]
 }

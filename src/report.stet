@@ -2,12 +2,13 @@
 import printf
 import ./compare { Mismatch }
 import ./groups { Group }
+import ./pinpoint { Edge }
 import ./plans { Preset }
 import ./session { PresetResult, Tally }
 import ./setups { ChunkSize }
 import ./symptoms { Problem, Symptom }
 
-pub data Bug { preset: Preset, group: Group }
+pub data Bug { preset: Preset, group: Group, edge: Edge? }
 
 // The bugs are in order of symptom, and are numbered from 1.
 pub type Report {
@@ -42,7 +43,8 @@ pub fn Report.new(take results: List<PresetResult>, plain_chunk: ChunkSize) -> R
   for checked in results {
     :judged(tally) = checked.verdict else continue
     for group in groups.gather(tally.failures, plain_chunk) {
-      bugs.push(Bug { preset: checked.preset, group })
+      edge = tally.edges.get(group.simplest.setup.key())
+      bugs.push(Bug { preset: checked.preset, group, edge })
     }
   }
 
@@ -93,6 +95,7 @@ fn Bug.lines(self, number: Int, command: Str) -> List<Text> {
     "      repeat: {command}",
   ]
   if same_start is some(left) { lines.push("    same start: {left.describe()}") }
+  if @edge is some(edge) { lines.push("    edge: {describe_edge(edge)}") }
   for member in members {
     if member.setup == simplest.setup { continue }
     brief = if member.problem.mismatch is some(mismatch) {
@@ -131,6 +134,13 @@ fn tally_lines(name: Str, tally: Tally, plain_chunk: ChunkSize) -> List<Text> {
   }
 
   lines
+}
+
+fn describe_edge(edge: Edge) -> Text {
+  match edge {
+    :between(showing, other) => "chunks of {showing} show it, but not {other}"
+    :not_found => "not found"
+  }
 }
 
 fn describe_problem(problem: Problem) -> Text {

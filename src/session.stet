@@ -3,10 +3,11 @@
 import file_changes
 import semaphore
 import tasks
+import ./groups
 import ./judge { Judge, Slots }
 import ./ledger { Disagreement, Known, Ledger, Outcome }
 import ./narrow { Finding }
-import ./pinpoint
+import ./pinpoint { Edge }
 import ./plans { Plan, Preset }
 import ./setups { ChunkSize, Condition, Setup }
 
@@ -15,7 +16,12 @@ pub data PresetResult { preset: Preset, verdict: Verdict }
 pub type Verdict = unrepeatable(Disagreement) | judged(Tally)
 
 // Each planned setup is counted once. The failures end with those that weren't planned.
-pub data Tally { matched: Size = 0, canceled: List<Setup> = [], failures: List<Failure> = [] }
+pub data Tally {
+  matched: Size = 0,
+  canceled: List<Setup> = [],
+  failures: List<Failure> = [],
+  edges: Map<Text, Edge> = Map(),  // by the key of a bug's simplest setup
+}
 
 // An intermittent failure isn't narrowed, so it's its own simplest.
 pub data Failure {
@@ -94,19 +100,33 @@ fn check_preset(referee: Judge) -> Verdict {
   }
 }
 
-// Pinpoints each failure, and adds those that it meets on the way.
+// Pinpoints each failure, finds each bug's edge, and adds the failures that it meets on the way.
 fn pinpoint_failures(referee: Judge, edit tally: Tally) {
   // It's read once, while nothing is rendering, so that no job depends on which finished first.
   end = Known.longest_render()
-  plain_chunk = referee.plan.plain_chunk
   tally.failures = tasks.map(tally.failures, failure => pinpoint.refine(referee, failure, end))
 
-  // A setup with reloads isn't explained by one with cuts, until its own turn out to be cuts too.
+  // The search for an edge may meet a new bug, which has an edge of its own.
+  loop {
+    follow_up(referee, edit tally, end)
+    bugs = groups.gather(tally.failures, referee.plan.plain_chunk)
+      .filter(bug => pinpoint.has_edge(bug) and not tally.edges.has(bug.simplest.setup.key()))
+    if bugs.is_empty() { return }
+    edges = tasks.map(bugs, bug => pinpoint.find_edge(referee, bug.simplest))
+    for index, bug in bugs { tally.edges[bug.simplest.setup.key()] = edges[index] }
+  }
+}
+
+// Narrows, pinpoints and adds each steady failure that has been met, unless it's accounted for.
+fn follow_up(referee: Judge, edit tally: Tally, end: Size) {
+  plain_chunk = referee.plan.plain_chunk
   var followed = Set.of(tally.failures.map(failure => failure.found.setup.key()))
   while tally.unexplained(findings_except(followed), plain_chunk) is some(setup) {
     followed.add(setup.key())
     :failed(narrowed) = check_setup(referee, setup) else panic("a finding is a setup that failed")
     failure = pinpoint.refine(referee, narrowed, end)
+
+    // A setup with cuts doesn't explain one with reloads, until those turn out to be cuts too.
     if not tally.explains(failure.simplest, plain_chunk) { tally.failures.push(failure) }
   }
 }
