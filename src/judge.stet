@@ -109,6 +109,20 @@ fn Judge.render_reference(self, setup: Setup) -> Outcome {
   :matched
 }
 
+// Renders an accepted reference once more. Its outcome changes, so nothing may be judged after
+// this.
+pub fn Judge.recheck(self, reference: Setup) -> Outcome {
+  outcome = in_slot(() => @render_again(reference))
+  Known.record(reference, outcome)
+  outcome
+}
+
+fn Judge.render_again(self, reference: Setup) -> Outcome {
+  again = @render_in_full(reference) catch Problem(problem) { return :intermittent(problem) }
+  mismatch = compare.first_mismatch(@load(reference), again, @plan.standard) else return :matched
+  :disagreed(mismatch)
+}
+
 fn Judge.render_trial(self, setup: Setup, against: Setup) -> Outcome {
   claim never uses Renderer except [Judge.find_problem]
   claim before Judge.find_problem(_, tried, used) {

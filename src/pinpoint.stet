@@ -1,4 +1,5 @@
 // The experiments that `--pinpoint` makes on a failure, once it has been narrowed.
+import tasks
 import ./groups { Group }
 import ./judge { Judge }
 import ./narrow { Finding }
@@ -80,4 +81,33 @@ fn shows_symptom(referee: Judge, bug: Finding, size: ChunkSize) -> Bool? {
     :failed(problem) => problem.symptom == bug.problem.symptom
     :intermittent(_) | :disagreed(_) | :canceled => none
   }
+}
+
+// Renders once more each accepted reference that a steady bug was judged against, and returns those
+// that fail. One that sounds different is recorded as a disagreement.
+pub fn recheck_references(referee: Judge, bugs: [Group]) -> List<Finding> {
+  var accepted = Map<Text, Setup>()
+  for bug in bugs {
+    if bug.causes is none { continue }
+    reference = bug.simplest.setup.reference(referee.plan.plain_chunk)
+    if referee.outcome(reference) is :matched { accepted[reference.key()] = reference }
+  }
+
+  tasks
+    .map(accepted.values(), setup => {
+      if referee.recheck(setup) is :intermittent(problem) {
+        some(Finding { setup, problem })
+      } else {
+        none
+      }
+    })
+    .filter_map(lapse => lapse)
+}
+
+// Whether the size that was said not to show a bug's symptom is that of `lapse`, which has shown
+// it.
+pub fn Edge.is_refuted_by(self, lapse: Finding, bug: Finding) -> Bool {
+  self is :between(_, other)
+    and Setup { ..bug.setup, chunks: [other] } == lapse.setup
+    and lapse.problem.symptom == bug.problem.symptom
 }

@@ -49,6 +49,14 @@ ChunkedEffect is Renderer {
       return :failed(hang)
     }
 
+    if bugs.has("chokes") and size > 8 { return :failed(crash) }
+    if bugs.has("zips") and size > 8 and not job.changes.is_empty() { samples[10] = 0.6 }
+    if job.chunks == [8] and job.reloads.is_empty() and times_rendered(job) == 3 {
+      if bugs.has("tires") { return :failed(crash) }
+      if bugs.has("wanders") { samples[119] = 0.6 }
+      if bugs.has("stops") { samples.truncate(119) }
+    }
+
     if job.chunks.has(12) {
       is_worse = not job.reloads.is_empty() or not job.changes.is_empty()
       if bugs.has("ticks") {
@@ -255,4 +263,37 @@ test "so does the reference's size, with the rest of the bug's setup" {
   lines = pinpointed("ticks fades slips", twelves)
   expect lines.filter(line => line.starts_with("edge"))
     == ["edge: not found", "edge: chunks of 12 show it, but not 11"]
+}
+
+test "a reference whose last render sounds different makes the preset unrepeatable" {
+  expect pinpointed("bursts wanders", long_chunks)
+    == ["Presets", "it: unrepeatable, so not judged", "two renders disagree with chunks of 8"]
+}
+
+test "one whose last render fails is intermittent, and cancels nothing" {
+  (preset, heading) = each(("bursts tires", List<Text>()), ("bursts stops", ["Unusable output"]))
+  lines = pinpointed(preset, long_chunks)
+  expect lines[..4] == pinpointed("bursts", long_chunks)[..4]
+  expect lines[4..]
+    == heading
+      + ["#2 it, intermittent", "simplest: chunks of 8", "Presets", "it: 0 matched, 2 failed"]
+}
+
+test "one that wasn't planned takes nothing from the count of those that matched" {
+  changes = `[{"at": 5, "control": "a", "value": 1}, {"at": 6, "control": "b", "value": 1}]`
+  lines = pinpointed("zips tires", "{long_chunks}, \"changes\": [{changes}]")
+  expect lines[..3] == ["Crash", "#1 it, intermittent", "simplest: chunks of 8; b=1 at 6"]
+  expect lines.last() == "it: 3 matched, 2 failed"
+}
+
+test "an edge is withdrawn if its second size goes on to show the symptom" {
+  (preset, edge) =
+    each(("chokes tires", "not found"), ("chokes stops", "chunks of 9 show it, but not 8"))
+  expect pinpointed(preset, long_chunks)[3] == "edge: {edge}"
+}
+
+test "a reference gets one more render if a steady bug needed it, however many did" {
+  (preset, renders) = each(("sound", 2), ("trips", 2), ("bursts", 3), ("bursts crackles", 3))
+  _ = pinpointed(preset, `"chunks": [[22]], "reloads": []`)
+  expect Renders.jobs().count(job => job.chunks == [8]) == renders
 }

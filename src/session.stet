@@ -92,6 +92,8 @@ fn check_preset(referee: Judge) -> Verdict {
     if not planned.has(setup.key()) { tally.add(check_setup(referee, setup)) }
   }
 
+  if referee.pinpoints { count_lapses(referee, edit tally, planned) }
+
   // This has to come last, since narrowing renders references too.
   if Known.disagreement() is some(disagreement) {
     :unrepeatable(disagreement)
@@ -128,6 +130,19 @@ fn follow_up(referee: Judge, edit tally: Tally, end: Size) {
 
     // A setup with cuts doesn't explain one with reloads, until those turn out to be cuts too.
     if not tally.explains(failure.simplest, plain_chunk) { tally.failures.push(failure) }
+  }
+}
+
+// Rechecks the references. One that fails this late is intermittent, but cancels nothing.
+fn count_lapses(referee: Judge, edit tally: Tally, planned: Set<Text>) {
+  bugs = groups.gather(tally.failures, referee.plan.plain_chunk)
+  for lapse in pinpoint.recheck_references(referee, bugs) {
+    if planned.has(lapse.setup.key()) { tally.matched -= 1 }
+    tally.failures.push(Failure { found: lapse, simplest: lapse, is_intermittent: true })
+    for bug in bugs {
+      edit edge = tally.edges.get(bug.simplest.setup.key()) else continue
+      if edge.is_refuted_by(lapse, bug.simplest) { edge = :not_found }
+    }
   }
 }
 
