@@ -6,6 +6,7 @@ import cores
 import io
 import semaphore
 import sha256
+import ./audio { Channels }
 import ./compare { Render, Standard }
 import ./ledger { Known, Outcome }
 import ./plans { Plan, Preset }
@@ -119,7 +120,8 @@ pub fn Judge.recheck(self, reference: Setup) -> Outcome {
 
 fn Judge.render_again(self, reference: Setup) -> Outcome {
   again = @render_in_full(reference) catch Problem(problem) { return :intermittent(problem) }
-  mismatch = compare.first_mismatch(@load(reference), again, @plan.standard) else return :matched
+  earlier = @load(reference, again.audio.channels)
+  mismatch = compare.first_mismatch(earlier, again, @plan.standard) else return :matched
   :disagreed(mismatch)
 }
 
@@ -177,7 +179,7 @@ fn Judge.find_problem(self, setup: Setup, against: Setup, keeps_sound: Bool = fa
 
   standard = @plan.standard
   trial = @render(setup) catch Problem(problem) { return problem }
-  reference = @load(against)
+  reference = @load(against, trial.audio.channels)
   problem = cores.compute(() => symptoms.diagnose(reference, trial, standard)) else fail NoAnswer {}
   if keeps_sound and problem is not none { @shelve(setup, trial) }
   problem
@@ -186,7 +188,8 @@ fn Judge.find_problem(self, setup: Setup, against: Setup, keeps_sound: Bool = fa
 // Whether two trials whose sound was kept agree within the tolerance.
 pub fn Judge.sound_alike(self, one: Setup, other: Setup) -> Bool {
   semaphore.with_permit(Slots, () => {
-    compare.first_mismatch(@load(one), @load(other), @plan.standard) is none
+    first = @load(one)
+    compare.first_mismatch(first, @load(other, first.audio.channels), @plan.standard) is none
   })
 }
 
@@ -194,10 +197,15 @@ fn Judge.shelve(self, setup: Setup, render: Render) {
   io.save(@shelved(setup), bytes.encode(render), durable: false)
 }
 
-fn Judge.load(self, setup: Setup) -> Render {
+// `channels` are those of the render that it's to be compared with.
+fn Judge.load(self, setup: Setup, channels: Channels? = none) -> Render {
+  if bytes.try_decode<Render>(io.read(@shelved(setup))) is some(render)
+      and (channels is none or channels == render.audio.channels) {
+    return render
+  }
+
   kind = if setup.is_reference(@plan.plain_chunk) { "reference" } else { "trial" }
-  bytes.try_decode<Render>(io.read(@shelved(setup)))
-    else fail CannotRun { message: "a {kind}'s temporary file was damaged" }
+  fail CannotRun { message: "a {kind}'s temporary file was damaged" }
 }
 
 fn Judge.render_in_full(self, setup: Setup) -> Render {

@@ -138,3 +138,15 @@ test "a trial is held to the plan's tolerance, however tight or loose" {
       is :failed(problem)
     and problem.mismatch?.frame == 119
 }
+
+test "a shelved reference whose number of channels was damaged stops the run" {
+  _ = outcome_of(plain(), [:rendered(steady()), :rendered(steady())])
+  plan = plan_for(["clean"])
+  judge = Judge { plan, preset: plan.presets[0], shelf: "." }
+  var damaged = steady()
+  damaged.audio.channels = 2
+  judge.shelve(plain(), damaged)
+  message = "a reference's temporary file was damaged"
+  expect judge.outcome(Setup { chunks: [7] }) fails CannotRun { message }
+  expect judge.recheck(plain()) fails CannotRun { message }
+}
