@@ -1,12 +1,16 @@
+import clock { FakeRandom }
+import json
+import sha256
+import sim
 import system { FakeDisk, FakeLog }
 import unix { FakeProcess }
 import ./audio { Audio }
 import ./compare { Render }
 import ./fake_effect { Activity, Renders }
-import ./plans
+import ./plans { Plan }
 import ./renderer { Job, Renderer }
 import ./report { Report }
-import ./session
+import ./session { Tally, Verdict }
 import ./symptoms { Problem }
 
 with Fs, Disk, FileInfo, FileControl = FakeDisk.new(),
@@ -93,12 +97,15 @@ fn chunks_of(job: Job, length: Size) -> List<(Int, Int)> {
 
 fn times_rendered(job: Job) -> Int { Renders.jobs().count(other => other == job) }
 
+fn plan_of(preset: Str, fields: Str) -> Plan {
+  presets = "\"presets\": [\{\"name\": \"{preset}\"}]"
+  text = "\{\"tail\": 20, \"reference_chunk\": 8, {presets}, {fields}}"
+  plans.parse(text, Audio { rate: 1000, channels: 1, samples: List.filled(100, F32(0.5)) })
+}
+
 // Returns the report's lines, without those that only describe a problem or repeat it.
 fn pinpointed(preset: Str, fields: Str) -> List<Text> {
-  text =
-    "\{\"tail\": 20, \"reference_chunk\": 8, \"presets\": [\{\"name\": \"{preset}\"}], {fields}}"
-  plan = plans.parse(text, Audio { rate: 1000, channels: 1, samples: List.filled(100, F32(0.5)) })
-  findings = Report(session.run(plan, 3, ".", pinpoints: true), 8)
+  findings = Report(session.run(plan_of(preset, fields), 3, ".", pinpoints: true), 8)
   findings.text(findings.bugs.map(_ => ""))
     .lines()
     .filter(line => not line.is_empty() and not line.starts_with("      "))
@@ -296,4 +303,198 @@ test "a reference gets one more render if a steady bug needed it, however many d
   (preset, renders) = each(("sound", 2), ("trips", 2), ("bursts", 3), ("bursts crackles", 3))
   _ = pinpointed(preset, `"chunks": [[22]], "reloads": []`)
   expect Renders.jobs().count(job => job.chunks == [8]) == renders
+}
+
+test "searches that run at once give the results of one render at a time" {
+  plan = plan_of("clicks pops bursts crackles", `"chunks": [[24]], "reloads": [[43]]`)
+  expected = session.run(plan, 1, ".", pinpoints: true)
+  results = simulate(() => session.run(plan, 3, ".", pinpoints: true)) catch _ {
+    expect Sim.has_faults()
+    return
+  }
+
+  expect results == expected
+}
+
+// An effect whose bugs follow no pattern. The seed gives each job a time to take, and a fate for
+// each of its renders.
+data ArbitraryEffect { seed: u32 }
+
+table Fate    | symptom: Symptom? | start: Int? | channel: Int {
+  sound       | none              | none        | 0
+  crash       | :crash            | none        | 0
+  click       | :click            | 100         | 0
+  loud_click  | :click            | 100         | 0
+  right_click | :click            | 100         | 1
+  late_click  | :click            | 110         | 0
+  nan         | :invalid_samples  | 100         | 0
+}
+
+fn ArbitraryEffect.roll(self, job: Job) -> u8 { sha256.sha256("{@seed} {json.encode(job)}")[0] }
+
+fn ArbitraryEffect.fates(self, job: Job) -> [Fate; 3] {
+  match (job.chunks == [8] and job.reloads.is_empty(), @roll(job) % 16) {
+    (true, 0) => [:sound, :sound, :click]
+    (true, 1..=3) => [:sound, :sound, :crash]
+    (_, 4) => [:crash; 3]
+    (false, 0..=3) => [:click; 3]
+    (false, 5) => [:loud_click; 3]
+    (false, 6) => [:right_click; 3]
+    (false, 7) => [:late_click; 3]
+    (false, 8) => [:nan; 3]
+    (false, 9) => [:click, :sound, :sound]
+    else => [:sound; 3]
+  }
+}
+
+ArbitraryEffect is Renderer {
+  fn render(self, job: Job) -> Renderer.render {
+    fate = @fates(job)[times_rendered(job)]
+    _ = Renders.start(job)
+    _ = tasks.sleep(1s * Int(@roll(job) / 16))
+    Renders.end()
+    if fate is :crash { return :failed(crash) }
+    var samples = List.filled(240, F32(1 + job.changes.sum(change => change.at)))
+    if fate.start is some(frame) {
+      samples[2 * frame + fate.channel] += match fate {
+        :nan => F32.nan()
+        :loud_click => 2.0
+        else => 1.0
+      }
+    }
+
+    :rendered(Render { audio: Audio { rate: 1000, channels: 2, samples }, latency: 0 })
+  }
+}
+
+fn ArbitraryEffect.verdict(self, plan: Plan, jobs: Size, pinpoints: Bool) -> Verdict {
+  with Renderer = self { session.run(plan, jobs, ".", pinpoints)[0].verdict }
+}
+
+// The rest is a plain model of pinpointing, which works from the fates alone.
+fn job_for(setup: Setup) -> Job { Job(plans.Preset { name: "a" }, setup) }
+
+// Returns none if the setup is intermittent, or can't be judged. Any other must have been rendered.
+fn ArbitraryEffect.steady_fate(self, setup: Setup) -> Fate? {
+  reference = Setup { chunks: [8], changes: setup.changes }
+  if setup != reference and @fates(job_for(reference))[0] is not :sound { return none }
+  [first, second, _] = @fates(job_for(setup))
+  expect times_rendered(job_for(setup)) >= if first is :sound { 1 } else { 2 }
+  if first == second { first } else { none }
+}
+
+fn ArbitraryEffect.due_simplest(self, narrowed: Setup) -> Setup {
+  if narrowed.reloads.is_empty() { return narrowed }
+  cut = Setup { ..narrowed, reloads: [], cuts: narrowed.reloads, end: 120 }
+  if @steady_fate(cut) == @steady_fate(narrowed) { cut } else { narrowed }
+}
+
+fn ArbitraryEffect.due_rest(self, simplest: Setup) -> Setup {
+  fate = @steady_fate(simplest) else panic("a steady failure isn't steady")
+  var left = simplest
+  if fate.start is none { return left }
+  for step in 0..3 {
+    rest = match step {
+      0 => Setup { ..left, changes: [] }
+      1 => Setup { ..left, reloads: [] }
+      else => Setup { ..left, chunks: [8], cuts: [], end: 0 }
+    }
+
+    if @steady_fate(rest) is some(other)
+        and other.start == fate.start
+        and other.channel == fate.channel {
+      left = rest
+    }
+  }
+
+  left
+}
+
+fn ArbitraryEffect.due_edge(self, bug: Finding) -> Edge {
+  var ends = [bug.setup.chunks[0], 8], size: ChunkSize = 8
+  loop {
+    fate = @steady_fate(Setup { ..bug.setup, chunks: [size] }) else return :not_found
+    ends[if fate.symptom == bug.problem.symptom { 0 } else { 1 }] = size
+    if ends[0] == ends[1] + 1 or ends[1] == ends[0] + 1 { break }
+    size = (ends[0] + ends[1]) / 2
+  }
+
+  other = job_for(Setup { ..bug.setup, chunks: [ends[1]] })
+  seen = @fates(other)[..times_rendered(other)].map(fate => fate.symptom)
+  if seen.has(bug.problem.symptom) { :not_found } else { :between(ends[0], ends[1]) }
+}
+
+// `before` is the tally without --pinpoint, which session.tests checks against a model of its own.
+fn ArbitraryEffect.check(self, plan: Plan, before: Tally, tally: Tally) {
+  expect tally.canceled == before.canceled
+  for earlier in before.failures {
+    [failure] = tally.failures.filter(failure => failure.found.setup == earlier.found.setup)
+      else panic("a failure was lost or listed twice")
+    expect failure.found.problem.symptom == earlier.found.problem.symptom
+    if earlier.is_intermittent {
+      expect failure == earlier
+    } else {
+      expect failure.simplest.setup == @due_simplest(earlier.simplest.setup)
+    }
+  }
+
+  for failure in tally.failures.filter(failure => not failure.is_intermittent) {
+    Finding { setup, problem } = failure.simplest
+    expect @steady_fate(setup)?.symptom == problem.symptom
+    rest = @due_rest(setup)
+    expect failure.same_start == if rest == setup { none } else { some(rest) }
+  }
+
+  var rechecked = Set<Text>()
+  for bug in Report(
+    [session.PresetResult { preset: plan.presets[0], verdict: :judged(tally) }],
+    8,
+  ).bugs {
+    setup = bug.group.simplest.setup
+    is_due = (bug.group.causes else []).has(:chunks) and setup.chunks.size == 1 and setup.cuts == []
+    expect bug.edge == if is_due { some(@due_edge(bug.group.simplest)) } else { none }
+    reference = job_for(Setup { chunks: [8], changes: setup.changes })
+    if bug.group.causes is not none and @fates(reference)[0] is :sound {
+      rechecked.add(json.encode(reference))
+      expect times_rendered(reference) == 3
+    }
+  }
+
+  // Whatever went wrong in any render is reported, and an intermittent job is listed just once.
+  for job in Renders.jobs() {
+    expect times_rendered(job) < 3 or rechecked.has(json.encode(job))
+    seen = @fates(job)[..times_rendered(job)]
+    bad = seen.first_where(fate => fate is not :sound) else continue
+    alike = tally.failures.filter(failure => failure.found.problem.symptom == bad.symptom)
+    if seen.all(fate => fate == bad) {
+      expect alike.any(failure => not failure.is_intermittent)
+    } else {
+      expect alike.count(failure => failure.is_intermittent and job_for(failure.found.setup) == job)
+        == 1
+    }
+  }
+
+  expect tally.matched == plan.setups.count(setup => {
+    job = job_for(setup)
+    times_rendered(job) > 0 and @fates(job)[..times_rendered(job)].all(fate => fate is :sound)
+  })
+}
+
+// No cut falls where a chunk ends anyway, so no two setups have the same job.
+const busy = `"chunks": [[40], [7, 13]], "reloads": [[31, 74]], "changes": [[`
+  + `{"at": 5, "control": "a", "value": 1}, {"at": 6, "control": "b", "value": 1}]]`
+
+// A generated Random may repeat one number forever, and then no temporary folder has a name of its
+// own.
+test "whichever renders fail, what's pinpointed is what a plain model gives" (seed: u32, jobs: u8)
+    with Random = FakeRandom.new() {
+  set_time_limit(120s)
+  effect = ArbitraryEffect { seed }
+  plan = plan_of("a", busy)
+  plain = with Renders = Activity.new() { effect.verdict(plan, 1, false) }
+  :judged(before) = plain else panic("no reference differs in its first two renders")
+  verdict = effect.verdict(plan, Int(jobs) % 5 + 1, true)
+  expect (verdict is :unrepeatable(_))
+    == Renders.jobs().any(job => times_rendered(job) == 3 and effect.fates(job)[2] is :click)
+  if verdict is :judged(tally) { effect.check(plan, before, tally) }
 }
