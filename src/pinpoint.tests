@@ -11,6 +11,7 @@ import ./plans { Plan }
 import ./renderer { Job, Renderer }
 import ./report { Report }
 import ./session { Tally, Verdict }
+import ./setups { Change }
 import ./symptoms { Problem }
 
 with Fs, Disk, FileInfo, FileControl = FakeDisk.new(),
@@ -316,10 +317,6 @@ test "searches that run at once give the results of one render at a time" {
   expect results == expected
 }
 
-// An effect whose bugs follow no pattern. The seed gives each job a time to take, and a fate for
-// each of its renders.
-data ArbitraryEffect { seed: u32 }
-
 table Fate    | symptom: Symptom? | start: Int? | channel: Int {
   sound       | none              | none        | 0
   crash       | :crash            | none        | 0
@@ -329,6 +326,71 @@ table Fate    | symptom: Symptom? | start: Int? | channel: Int {
   late_click  | :click            | 110         | 0
   nan         | :invalid_samples  | 100         | 0
 }
+
+fn Fate.answer(self, job: Job) -> Renderer.render {
+  if self is :crash { return :failed(crash) }
+  var samples = List.filled(240, F32(1 + job.changes.sum(change => change.at)))
+  if @start is some(frame) {
+    samples[2 * frame + @channel] += match self {
+      :nan => F32.nan()
+      :loud_click => 2.0
+      else => 1.0
+    }
+  }
+
+  :rendered(Render { audio: Audio { rate: 1000, channels: 2, samples }, latency: 0 })
+}
+
+fn job_for(setup: Setup) -> Job { Job(plans.Preset { name: "a" }, setup) }
+
+// Each listed setup always meets its fate, and any other is sound.
+data ScriptedEffect { script: List<(Setup, Fate)> }
+
+ScriptedEffect is Renderer {
+  fn render(self, job: Job) -> Renderer.render {
+    (@script.first_where(entry => job_for(entry.0) == job)?.1 else Fate.sound).answer(job)
+  }
+}
+
+fn scripted(take setups: List<Setup>, take script: List<(Setup, Fate)>) -> List<session.Failure> {
+  plan = Plan { ..plan_of("a", one_reload), setups }
+  results = with Renderer = ScriptedEffect { script } { session.run(plan, 3, ".", pinpoints: true) }
+  :judged(tally) = results[0].verdict else panic("the preset wasn't judged")
+  tally.failures
+}
+
+// The letters stand for an odd size, a reload and a change.
+fn setup_with(letters: Str) -> Setup {
+  Setup {
+    chunks: if letters.has('s') { [40] } else { [8] },
+    reloads: if letters.has('r') { [31] } else { [] },
+    changes: if letters.has('c') { [Change { at: 5, control: "a", value: 1.0 }] } else { [] },
+  }
+}
+
+test "changes are left out, then reloads, then the size, and what's cleared stays out" {
+  (clicking, left) =
+    each(("sr s r", "s"), ("sr sc", "sr"), ("sc rc", "sc"), ("rc", "rc"), ("sr r", "r"))
+  var script = clicking.words().map(letters => (setup_with(letters), Fate.click))
+  script.push((setup_with("src"), :nan))
+  failure = scripted([setup_with("src")], script)[0]
+  expect failure.simplest.setup == setup_with("src") and failure.same_start == setup_with(left)
+}
+
+// Only the search for the crash meets the reload at 74.
+test "a reload that was only a cut doesn't hide another that really is to blame" {
+  (harmless, harmful) = (Setup { chunks: [8], reloads: [31] }, Setup { chunks: [8], reloads: [74] })
+  (cut, both) = (harmless.with_reloads_as_cuts(120), Setup { chunks: [8], reloads: [50, 74] })
+  failures = scripted(
+    [harmless, both],
+    [(harmless, :click), (cut, :click), (both, :crash), (harmful, :late_click)],
+  )
+  expect failures.map(failure => failure.simplest.setup) == [cut, both, harmful]
+}
+
+// An effect whose bugs follow no pattern. The seed gives each job a time to take, and a fate for
+// each of its renders.
+data ArbitraryEffect { seed: u32 }
 
 fn ArbitraryEffect.roll(self, job: Job) -> u8 { sha256.sha256("{@seed} {json.encode(job)}")[0] }
 
@@ -353,17 +415,7 @@ ArbitraryEffect is Renderer {
     _ = Renders.start(job)
     _ = tasks.sleep(1s * Int(@roll(job) / 16))
     Renders.end()
-    if fate is :crash { return :failed(crash) }
-    var samples = List.filled(240, F32(1 + job.changes.sum(change => change.at)))
-    if fate.start is some(frame) {
-      samples[2 * frame + fate.channel] += match fate {
-        :nan => F32.nan()
-        :loud_click => 2.0
-        else => 1.0
-      }
-    }
-
-    :rendered(Render { audio: Audio { rate: 1000, channels: 2, samples }, latency: 0 })
+    fate.answer(job)
   }
 }
 
@@ -372,7 +424,6 @@ fn ArbitraryEffect.verdict(self, plan: Plan, jobs: Size, pinpoints: Bool) -> Ver
 }
 
 // The rest is a plain model of pinpointing, which works from the fates alone.
-fn job_for(setup: Setup) -> Job { Job(plans.Preset { name: "a" }, setup) }
 
 // Returns none if the setup is intermittent, or can't be judged. Any other must have been rendered.
 fn ArbitraryEffect.steady_fate(self, setup: Setup) -> Fate? {

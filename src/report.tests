@@ -136,6 +136,14 @@ test "bugs are grouped by the causes that remain, and give their simplest failur
     """
 }
 
+test "a bug's simplest setup has no cut, if one that's as simple has none" {
+  cut = click(Setup { chunks: [8], cuts: [30], end: 120 }, 29)
+  uneven = click(Setup { chunks: [3] }, 3)
+  failures = each([cut, uneven], [uneven, cut]).map(found => Failure { found, simplest: found })
+  bugs = Report([result_of("warm", :judged(Tally { failures }))], 8).bugs
+  expect bugs.map(bug => bug.group.simplest) == [uneven]
+}
+
 test "a run is clean only if every preset was judged, and none failed" {
   clean = result_of("clean", :judged(Tally { matched: 1 }))
   expect Report([clean], 8).is_clean()
