@@ -119,6 +119,25 @@ pub fn Judge.recheck(self, reference: Setup) -> Outcome {
 }
 
 fn Judge.render_again(self, reference: Setup) -> Outcome {
+  claim before Renderer.render(job) { identical(job, Job(@preset, reference)) }
+  claim before Judge.load(_, loaded, _) { identical(loaded, reference) }
+
+  // It's rendered once, and only still matches if that's whole, finite and like the earlier sound.
+  claim if succeeds {
+    Renderer.render.calls is [call]
+      and call.result is some(answer)
+      and match flaw(answer, @plan.standard) {
+        some(problem) => identical(result, :intermittent(problem))
+        none => answer is :rendered(later)
+          and any Judge.load(_, _, _) returned shelved {
+            match compare.first_mismatch(shelved, later, @plan.standard) {
+              some(mismatch) => identical(result, :disagreed(mismatch))
+              none => result is :matched
+            }
+          }
+      }
+  }
+
   again = @render_in_full(reference) catch Problem(problem) { return :intermittent(problem) }
   earlier = @load(reference, again.audio.channels)
   mismatch = compare.first_mismatch(earlier, again, @plan.standard) else return :matched
@@ -161,12 +180,12 @@ fn failure(first: Problem, second: Problem) -> Outcome {
 // its reference is shelved.
 fn Judge.find_problem(self, setup: Setup, against: Setup, keeps_sound: Bool = false) -> Problem? {
   claim before Renderer.render(job) { identical(job, Job(@preset, setup)) }
-  claim before Judge.load(_, loaded) { identical(loaded, against) }
+  claim before Judge.load(_, loaded, _) { identical(loaded, against) }
 
   // A trial matches exactly when it's within the plan's own tolerance, to the end of the tail.
   claim if succeeds {
     Renderer.render.calls is [call] and match call.result {
-      some(:rendered(trial)) => any Judge.load(_, _) returned reference {
+      some(:rendered(trial)) => any Judge.load(_, _, _) returned reference {
         match compare.first_mismatch(reference, trial, @plan.standard) {
           some(mismatch) => result is some(problem) and identical(problem.mismatch, mismatch)
           none => result is none
@@ -181,6 +200,7 @@ fn Judge.find_problem(self, setup: Setup, against: Setup, keeps_sound: Bool = fa
   trial = @render(setup) catch Problem(problem) { return problem }
   reference = @load(against, trial.audio.channels)
   problem = cores.compute(() => symptoms.diagnose(reference, trial, standard)) else fail NoAnswer {}
+  prove identical(problem, symptoms.diagnose(reference, trial, standard))
   if keeps_sound and problem is not none { @shelve(setup, trial) }
   problem
 }

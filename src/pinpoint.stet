@@ -3,7 +3,7 @@ import tasks
 import ./groups { Group }
 import ./judge { Judge }
 import ./narrow { Finding }
-import ./session { Failure }
+import ./session { Failure, was_judged }
 import ./setups { ChunkSize, Condition, Setup }
 import ./symptoms { Symptom }
 
@@ -12,6 +12,25 @@ pub type Edge = between(showing: ChunkSize, other: ChunkSize) | not_found
 
 // `end` is the length of a render, with its latency.
 pub fn refine(referee: Judge, failure: Failure, end: Size) -> Failure {
+  claim if succeeds {
+    identical(result.found, failure.found) and result.is_intermittent == failure.is_intermittent
+  }
+
+  claim if failure.is_intermittent {
+    Judge.outcome never called and if succeeds { identical(result, failure) }
+  }
+
+  // The simplest setup only changes to one without reloads, that steadily had the problem given.
+  claim if succeeds and not identical(result.simplest, failure.simplest) {
+    result.simplest.setup.reloads.is_empty()
+      and was_judged(result.simplest.setup, :failed(result.simplest.problem))
+  }
+
+  // What's left after clearing a condition failed steadily too, from the same sample and channel.
+  claim if succeeds and not failure.is_intermittent and result.same_start is some(left) {
+    failed_from_start_of(left, result.simplest)
+  }
+
   if failure.is_intermittent { return failure }
   simplest = as_cuts(referee, failure.simplest, end) else failure.simplest
   Failure { ..failure, simplest, same_start: same_start(referee, simplest) }
@@ -19,6 +38,14 @@ pub fn refine(referee: Judge, failure: Failure, end: Size) -> Failure {
 
 // Returns the same failure with cuts for reloads, if the reloads only mattered by ending a chunk.
 fn as_cuts(referee: Judge, narrowed: Finding, end: Size) -> Finding? {
+  // The two renders agreed, unless the symptom leaves no sound to compare.
+  claim if succeeds and result is some(cut) {
+    cut.problem.symptom is :crash | :hang | :bad_output | :invalid_samples
+      or any Judge.sound_alike(_, one, other) returned true {
+        identical(one, narrowed.setup) and identical(other, cut.setup)
+      }
+  }
+
   if narrowed.setup.reloads.is_empty() { return none }
   setup = narrowed.setup.with_reloads_as_cuts(end)
   :failed(problem) = referee.outcome(setup) else return none
@@ -38,6 +65,8 @@ table has_sound_to_compare(symptom: Symptom) -> Bool {
 // Leaves out each condition that only changes the symptom, and not where the failure starts.
 // Returns none if there's no such condition.
 fn same_start(referee: Judge, found: Finding) -> Setup? {
+  claim if succeeds and result is some(left) { failed_from_start_of(left, found) }
+
   start = try found.problem.mismatch
   var left: Setup? = none
   for condition in [Condition.changes, Condition.reloads, Condition.chunks] {
@@ -62,6 +91,16 @@ pub fn has_edge(bug: Group) -> Bool {
 
 // Searches between a bug's one chunk size and the reference's.
 pub fn find_edge(referee: Judge, bug: Finding) -> Edge {
+  require bug.setup.chunks.size == 1 and bug.setup.chunks[0] != referee.plan.plain_chunk
+
+  // The sizes are neighbors. With the rest of the bug's setup, the first is the bug's own or
+  // steadily had its symptom, and the second matched or steadily had another.
+  claim if succeeds and result is :between(first, second) {
+    (first == second + 1 or second == first + 1)
+      and (first == bug.setup.chunks[0] or was_tried(bug, first, true))
+      and was_tried(bug, second, false)
+  }
+
   var showing = bug.setup.chunks[0], other = referee.plan.plain_chunk
   if shows_symptom(referee, bug, other) != false { return :not_found }
   while (showing - other).abs() > 1 {
@@ -86,6 +125,10 @@ fn shows_symptom(referee: Judge, bug: Finding, size: ChunkSize) -> Bool? {
 // Renders once more each accepted reference that a steady bug was judged against, and returns those
 // that fail. One that sounds different is recorded as a disagreement.
 pub fn recheck_references(referee: Judge, bugs: [Group]) -> List<Finding> {
+  claim if every bug in bugs { bug.causes is none } {
+    Judge.outcome never called and Judge.recheck never called
+  }
+
   var accepted = Map<Text, Setup>()
   for bug in bugs {
     if bug.causes is none { continue }
@@ -110,4 +153,29 @@ pub fn Edge.is_refuted_by(self, lapse: Finding, bug: Finding) -> Bool {
   self is :between(_, other)
     and Setup { ..bug.setup, chunks: [other] } == lapse.setup
     and lapse.problem.symptom == bug.problem.symptom
+}
+
+spec fn failed_from_start_of(setup: Setup, finding: Finding) -> Bool {
+  any Judge.outcome(_, asked) returned answer {
+    identical(asked, setup)
+      and answer is :failed(problem)
+      and problem.mismatch is some(ours)
+      and finding.problem.mismatch is some(theirs)
+      and ours.frame == theirs.frame
+      and ours.channel == theirs.channel
+  }
+}
+
+spec fn was_tried(bug: Finding, size: Int, had_symptom: Bool) -> Bool {
+  any Judge.outcome(_, asked) returned answer {
+    asked.chunks.size == 1
+      and asked.chunks[0] == size
+      and identical(asked.changes, bug.setup.changes)
+      and identical(asked.reloads, bug.setup.reloads)
+      and match answer {
+        :matched => not had_symptom
+        :failed(problem) => had_symptom == (problem.symptom == bug.problem.symptom)
+        else => false
+      }
+  }
 }

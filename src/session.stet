@@ -74,21 +74,21 @@ fn check_preset(referee: Judge) -> Verdict {
     every setup in referee.plan.setups { was_judged(setup, :matched) }
   }
 
-  var tally = Tally {}
-  for checked in tasks.map(referee.plan.setups, setup => check_setup(referee, setup)) {
-    tally.add(checked)
+  // Nothing is pinpointed unless that was asked for.
+  claim if not referee.pinpoints {
+    pinpoint.refine never called and pinpoint.find_edge never called and Judge.recheck never called
   }
 
-  // While following one symptom, a search may meet another that's new, or has a simpler setup.
-  while tally.unexplained(Known.findings(), referee.plan.plain_chunk) is some(setup) {
-    tally.add(check_setup(referee, setup))
-  }
-
+  var tally = check_plan(referee)
   if referee.pinpoints { pinpoint_failures(referee, edit tally) }
 
   // No search goes through an intermittent failure, so each one that was met stands for itself.
   planned = Set.of(referee.plan.setups.map(setup => setup.key()))
   for setup in Known.intermittent_setups().sorted_by(setup => setup.key()) {
+    invariant if is_faultless(:judged(tally)) {
+      every each_setup in referee.plan.setups { was_judged(each_setup, :matched) }
+    }
+
     if not planned.has(setup.key()) { tally.add(check_setup(referee, setup)) }
   }
 
@@ -102,14 +102,46 @@ fn check_preset(referee: Judge) -> Verdict {
   }
 }
 
+// Judges every planned setup, and narrows those that fail.
+fn check_plan(referee: Judge) -> Tally {
+  claim if succeeds and is_faultless(:judged(result)) {
+    every setup in referee.plan.setups { was_judged(setup, :matched) }
+  }
+
+  var tally = Tally {}
+  all_checked = tasks.map(referee.plan.setups, setup => check_setup(referee, setup))
+  for at, checked in all_checked {
+    invariant if is_faultless(:judged(tally)) {
+      every done in 0..at { all_checked[done] is :matched }
+    }
+
+    tally.add(checked)
+  }
+
+  // While following one symptom, a search may meet another that's new, or has a simpler setup.
+  while tally.unexplained(Known.findings(), referee.plan.plain_chunk) is some(setup) {
+    invariant if is_faultless(:judged(tally)) {
+      every checked in all_checked { checked is :matched }
+    }
+
+    tally.add(check_setup(referee, setup))
+  }
+
+  tally
+}
+
 // Pinpoints each failure, finds each bug's edge, and adds the failures that it meets on the way.
 fn pinpoint_failures(referee: Judge, edit tally: Tally) {
+  claim if succeeds { keeps_failures(old tally, tally) }
+
   // It's read once, while nothing is rendering, so that no job depends on which finished first.
   end = Known.longest_render()
   tally.failures = tasks.map(tally.failures, failure => pinpoint.refine(referee, failure, end))
 
   // The search for an edge may meet a new bug, which has an edge of its own.
   loop {
+    invariant keeps_failures(old tally, tally)
+
     follow_up(referee, edit tally, end)
     bugs = groups.gather(tally.failures, referee.plan.plain_chunk)
       .filter(bug => pinpoint.has_edge(bug) and not tally.edges.has(bug.simplest.setup.key()))
@@ -121,6 +153,8 @@ fn pinpoint_failures(referee: Judge, edit tally: Tally) {
 
 // Narrows, pinpoints and adds each steady failure that has been met, unless it's accounted for.
 fn follow_up(referee: Judge, edit tally: Tally, end: Size) {
+  claim keeps_failures(old tally, tally)
+
   plain_chunk = referee.plan.plain_chunk
   var followed = Set.of(tally.failures.map(failure => failure.found.setup.key()))
   while tally.unexplained(findings_except(followed), plain_chunk) is some(setup) {
@@ -135,6 +169,8 @@ fn follow_up(referee: Judge, edit tally: Tally, end: Size) {
 
 // Rechecks the references. One that fails this late is intermittent, but cancels nothing.
 fn count_lapses(referee: Judge, edit tally: Tally, planned: Set<Text>) {
+  claim keeps_failures(old tally, tally)
+
   bugs = groups.gather(tally.failures, referee.plan.plain_chunk)
   for lapse in pinpoint.recheck_references(referee, bugs) {
     if planned.has(lapse.setup.key()) { tally.matched -= 1 }
@@ -218,7 +254,17 @@ pub spec fn is_faultless(verdict: Verdict) -> Bool {
   verdict is :judged(tally) and tally.failures.size == 0 and tally.canceled.size == 0
 }
 
-spec fn was_judged(setup: Setup, outcome: Outcome) -> Bool {
+// No failure is dropped or given another symptom, and nothing more is canceled.
+spec fn keeps_failures(earlier: Tally, later: Tally) -> Bool {
+  identical(later.canceled, earlier.canceled)
+    and later.failures.size >= earlier.failures.size
+    and every index, failure in earlier.failures {
+      identical(later.failures[index].found, failure.found)
+        and later.failures[index].is_intermittent == failure.is_intermittent
+    }
+}
+
+pub spec fn was_judged(setup: Setup, outcome: Outcome) -> Bool {
   any Judge.outcome(_, asked) returned answer {
     identical(asked, setup) and identical(answer, outcome)
   }

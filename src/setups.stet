@@ -129,10 +129,14 @@ pub fn Setup.with_reloads_as_cuts(self, end: Size) -> Setup {
 // The sizes that a renderer is given. It knows nothing of cuts, so with those every chunk is
 // listed.
 pub fn Setup.sizes(self) -> Chunks {
+  claim if @cuts.is_empty() { result == @chunks } else { result.sum() >= @end }
+
   if @cuts.is_empty() { return @chunks }
   cuts = @cuts.sorted()
   var sizes = List<ChunkSize>(), at = 0, next = 0
   loop {
+    invariant at == sizes.sum()
+
     while next < cuts.size and cuts[next] <= at { next += 1 }
     whole = @chunks[sizes.size % @chunks.size]
     size = if cuts.get(next) is some(cut) { min(whole, cut - at) } else { whole }
