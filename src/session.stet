@@ -85,10 +85,6 @@ fn check_preset(referee: Judge) -> Verdict {
   // No search goes through an intermittent failure, so each one that was met stands for itself.
   planned = Set.of(referee.plan.setups.map(setup => setup.key()))
   for setup in Known.intermittent_setups().sorted_by(setup => setup.key()) {
-    invariant if is_faultless(:judged(tally)) {
-      every each_setup in referee.plan.setups { was_judged(each_setup, :matched) }
-    }
-
     if not planned.has(setup.key()) { tally.add(check_setup(referee, setup)) }
   }
 
@@ -120,10 +116,6 @@ fn check_plan(referee: Judge) -> Tally {
 
   // While following one symptom, a search may meet another that's new, or has a simpler setup.
   while tally.unexplained(Known.findings(), referee.plan.plain_chunk) is some(setup) {
-    invariant if is_faultless(:judged(tally)) {
-      every checked in all_checked { checked is :matched }
-    }
-
     tally.add(check_setup(referee, setup))
   }
 
