@@ -29,8 +29,8 @@
 - A click is a difference that never lasts over 5 ms, and adds up to at most a quarter of the input's length.
 - A tail is missing if the render falls silent for good before the reference does, having matched until then or until the input ended.
 - Drift is an error that keeps growing, or a slip in time of up to 8,192 samples. A slip that's the same throughout is a wrong declared latency. An undeclared delay that the reference has too isn't noticed.
-- Narrowing only leaves things out, or goes back to the reference's chunk size. It never invents a size or moves an event.
-- Narrowing has no budget, and keeps each reference on disk until its preset ends. With `--pinpoint`, so is the first render of each failing setup that has a reload or a cut.
+- Narrowing only leaves things out, cuts included, or goes back to the reference's chunk size. It never invents a size or moves an event.
+- Narrowing has no budget, and keeps each reference on disk until its preset ends. With `--pinpoint`, that goes too for the first render of each failing setup that has a reload or a cut.
 - Narrowing follows one symptom, so a bug whose symptom varies with the setup is listed under each.
 - A failure that's met only while narrowing or pinpointing is reported too, and counted as "failed", unless it's steady and the preset already has a steady setup with that symptom that's as simple and needs no other condition. If its reloads turn out to be just cuts, that's asked of the cut setup.
 - An intermittent setup's second symptom isn't printed.
