@@ -43,7 +43,7 @@ This can't rule out chance. A renderer that crashes at random once in 20 renders
 3. **The edge.** If chunk size is a cause, and the simplest setup has one size and no cut, the gap between that size and the reference's is halved until two neighbors are left. There may be other edges. If a size is intermittent, it prints `edge: not found`.
 4. **The reference again.** Last, each accepted reference that a steady bug's simplest setup was judged against is rendered once more. If it sounds different, the preset is unrepeatable. If it fails, it's an intermittent failure, but cancels nothing.
 
-From the demo, with two lines left out:
+Some lines of one of the demo's bugs:
 
     #5 sagging, caused by chunk size
       simplest: chunks of 441; reload at 24000
