@@ -1,8 +1,9 @@
 # Notes
 
 ## Open questions
-- **Should a narrowed setup that its cuts replaced be printed too?** It's only printed if it was planned, since the ticket says that it's replaced. By the ticket's tie-break it's the simpler of the two, so rule 6 takes the cut setup to stand for it.
-- **Should an edge stand if its second size is the reference, whose last render then shows the bug's symptom?** It becomes `edge: not found`, to keep rule 12. Any other edge stands.
+- **Should a run whose only blemish is a skipped setup exit with 0?** It exits with 1. The ticket says that a skip isn't a bug, but doesn't name the exit code, and rule 10 keeps 0 for a run in which every planned setup was compared.
+- **Should a setup be skipped if its first render fails, and its second is declined?** It's an intermittent failure, since rule 7 doesn't let a failure go unreported. If it's a reference, it cancels what needs it.
+- **What should follow if a reference's last render, under `--pinpoint`, is declined?** The reference counts as skipped, and no longer as matched. What was already judged against it stands, so that no failure is hidden (rule 13).
 
 ## Rules that must always hold
 1. My render is shifted by the delay that my effect declares, and by nothing else.
@@ -18,6 +19,8 @@
 11. A condition is only cleared of blame by a setup without it that was really rendered, and failed steadily.
 12. Both sizes of an edge were really rendered, they differ by one, and only the first showed the symptom.
 13. Pinpointing hides no failure: each planned setup of a judged preset that fails is still listed under its own symptom.
+14. Without `--skip-code`, nothing is skipped.
+15. Only the code that I name makes a skip. Any other code, or any signal, is still a crash.
 
 ## Other rules
 - Only the input and its tail are compared. Extra output is ignored, and a render that stops early counts as silent from there.
@@ -36,8 +39,14 @@
 - An intermittent setup's second symptom isn't printed.
 - A job with cuts spells out its sizes as far as the preset's longest render before pinpointing, so that they cover the declared latency too.
 - A cut setup's sound, and a reference's last render, are compared with the first render of the setup that they're checked against.
-- Each planned reference counts as one setup in "matched" or "failed".
-- A render that changes its input is listed under "Unusable output", unless it also crashes or hangs. The repeat lines share the run's one `input.wav`, so repeating such a render by hand changes that.
+- A narrowed setup that its cuts replaced is only printed if it was planned. Rule 6 takes the cut setup to stand for it.
+- If an edge's second size is the reference, whose last render then shows the bug's symptom, it becomes `edge: not found`.
+- Each planned reference counts as one setup in "matched", "failed" or "skipped".
+- A reference is skipped if its first render is declined, or if that one is sound and its second is declined.
+- A skipped setup clears no condition and replaces no reload, and a skipped size ends the search for an edge with `edge: not found`.
+- An unrepeatable preset's line gives no count of skipped setups, as it gives no other count.
+- A render that's stopped, for its time or a file's size, isn't skipped, whatever code it then exits with.
+- A render that changes its input is listed under "Unusable output", unless it also crashes, hangs or is declined. The repeat lines share the run's one `input.wav`, so repeating such a render by hand changes that.
 - Time in which the command is paused, as by Ctrl-Z, doesn't count toward a render's timeout.
 - A render is stopped once a file in its own folder passes 4 GB, the most that a WAV file holds, and is listed under "Unusable output".
 - A WAV file is refused if its samples are padded, as with 24 bits in four bytes, or if its header gives their length as 0 and more follows.
