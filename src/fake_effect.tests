@@ -1,4 +1,5 @@
-// A gain effect for tests. Each word in a preset's name turns on a bug.
+// A gain effect for tests. Each word in a preset's name turns on a bug, or makes it decline
+// some jobs.
 import tasks
 import ./audio { Audio }
 import ./compare { Render }
@@ -42,6 +43,10 @@ fn play(job: Job, number: Int) -> Renderer.render {
   mutes = job.changes.any(change => change.value == 0.0)
   if bugs.has("vanishes") and job.chunks.has(3) { return :cannot_run("it's gone") }
   if bugs.has("crashes") and mutes { return :failed(Problem { symptom: :crash, detail: "boom" }) }
+
+  if bugs.has("unsaved") and not job.reloads.is_empty() { return :declined }
+  if bugs.has("unmuted") and mutes { return :declined }
+  if bugs.has("picky") and job.chunks.size == 1 and job.chunks != [8] { return :declined }
 
   // No setup in `plan_for` has chunks of just 2, so only narrowing can find the simpler crash.
   if bugs.has("trips") and job.chunks == if job.reloads.is_empty() { [2] } else { [5, 3, 2] } {

@@ -58,14 +58,19 @@ fn Judge.check_trial(self, setup: Setup) -> Outcome {
     any Judge.render_trial(_, tried, _) returned outcome {
       identical(tried, setup) and identical(result, outcome)
     }
+      or (result is :skipped and Judge.reference_outcome(_, _) returned :skipped)
       or (result is :canceled
-        and (any Judge.reference_outcome(_, _) returned outcome { outcome is not :matched }
-          or Known.disagreement returned some(_)))
+        and (any Judge.reference_outcome(_, _) returned outcome {
+          outcome is not :matched | :skipped
+        } or Known.disagreement returned some(_)))
   }
 
   reference = setup.reference(@plan.plain_chunk)
-  if @reference_outcome(reference) is not :matched { return :canceled }
-  in_slot(() => @render_trial(setup, reference))
+  match @reference_outcome(reference) {
+    :matched => in_slot(() => @render_trial(setup, reference))
+    :skipped => :skipped
+    :failed(_) | :intermittent(_) | :disagreed(_) | :canceled => :canceled
+  }
 }
 
 fn in_slot<E>(work: fn() -> Outcome fails E) -> Outcome {
@@ -78,30 +83,35 @@ fn Judge.render_reference(self, setup: Setup) -> Outcome {
   // No setup is held to blame on the strength of one render.
   claim if succeeds and result is :failed(_) { Renderer.render.calls.size == 2 }
 
-  // It's always rendered twice. It's only accepted, or found unrepeatable, on two whole renders
-  // that were compared to the end of the tail. Otherwise it has failed as its first bad render did.
+  // It's rendered twice, unless it's declined at once. It's only accepted, or found unrepeatable,
+  // on two whole renders that were compared to the end of the tail. Otherwise it has failed as its
+  // first bad render did, or is skipped if it had none.
   claim if succeeds {
-    Renderer.render.calls is [one, two]
-      and one.result is some(earlier)
-      and two.result is some(later)
-      and match (flaw(earlier, @plan.standard), flaw(later, @plan.standard)) {
-        (some(problem), again) => is_verdict_on(result, problem, again)
-        (none, some(problem)) => is_verdict_on(result, problem, none)
-        (none, none) => earlier is :rendered(first)
-          and later is :rendered(second)
-          and match compare.first_mismatch(first, second, @plan.standard) {
-            some(mismatch) => identical(result, :disagreed(mismatch))
-            none => result is :matched
-          }
-      }
+    (Renderer.render.calls is [only] and only.result is some(:declined) and result is :skipped)
+      or (Renderer.render.calls is [one, two]
+        and one.result is some(earlier)
+        and earlier is not :declined
+        and two.result is some(later)
+        and match (flaw(earlier, @plan.standard), flaw(later, @plan.standard)) {
+          (some(problem), again) => is_verdict_on(result, problem, again)
+          (none, some(problem)) => is_verdict_on(result, problem, none)
+          (none, none) if later is :declined => earlier is :rendered(_) and result is :skipped
+          (none, none) => earlier is :rendered(first)
+            and later is :rendered(second)
+            and match compare.first_mismatch(first, second, @plan.standard) {
+              some(mismatch) => identical(result, :disagreed(mismatch))
+              none => result is :matched
+            }
+        })
   }
 
-  first = @render_in_full(setup) catch Problem(problem) {
+  first = (@render_in_full(setup) catch Problem(problem) {
     _ = @render_in_full(setup) catch Problem(again) { return failure(problem, again) }
     return :intermittent(problem)
-  }
+  }) else return :skipped
 
-  second = @render_in_full(setup) catch Problem(problem) { return :intermittent(problem) }
+  second = (@render_in_full(setup) catch Problem(problem) { return :intermittent(problem) })
+    else return :skipped
   if compare.first_mismatch(first, second, @plan.standard) is some(mismatch) {
     return :disagreed(mismatch)
   }
@@ -128,6 +138,7 @@ fn Judge.render_again(self, reference: Setup) -> Outcome {
       and call.result is some(answer)
       and match flaw(answer, @plan.standard) {
         some(problem) => identical(result, :intermittent(problem))
+        none if answer is :declined => result is :skipped
         none => answer is :rendered(later)
           and any Judge.load(_, _, _) returned shelved {
             match compare.first_mismatch(shelved, later, @plan.standard) {
@@ -138,7 +149,8 @@ fn Judge.render_again(self, reference: Setup) -> Outcome {
       }
   }
 
-  again = @render_in_full(reference) catch Problem(problem) { return :intermittent(problem) }
+  again = (@render_in_full(reference) catch Problem(problem) { return :intermittent(problem) })
+    else return :skipped
   earlier = @load(reference, again.audio.channels)
   mismatch = compare.first_mismatch(earlier, again, @plan.standard) else return :matched
   :disagreed(mismatch)
@@ -153,22 +165,31 @@ fn Judge.render_trial(self, setup: Setup, against: Setup) -> Outcome {
   // No setup is held to blame on the strength of one render.
   claim if succeeds and result is :failed(_) { Renderer.render.calls.size == 2 }
 
-  // One that matches is rendered once. One that fails is rendered again, and never matches.
+  // One that matches or is declined is rendered once. One that fails is rendered again, and is
+  // never matched or skipped.
   claim if succeeds {
     match Judge.find_problem.calls {
-      [one] => one.result is some(none) and result is :matched
-      [one, two] => one.result is some(some(problem))
-        and two.result is some(again)
-        and is_verdict_on(result, problem, again)
+      [one] => (one.result is some(:matched) and result is :matched)
+        or (one.result is some(:declined) and result is :skipped)
+      [one, two] => one.result is some(:failed(problem)) and match two.result {
+        some(:failed(again)) => is_verdict_on(result, problem, again)
+        some(:matched | :declined) => is_verdict_on(result, problem, none)
+        none => false
+      }
       else => false
     }
   }
 
   // Pinpointing compares the sound of a setup's reloads with that of its cuts.
   keeps_sound = @pinpoints and not (setup.reloads.is_empty() and setup.cuts.is_empty())
-  problem = @find_problem(setup, against, keeps_sound) else return :matched
-  again = @find_problem(setup, against) else return :intermittent(problem)
-  failure(problem, again)
+  match @find_problem(setup, against, keeps_sound) {
+    :matched => :matched
+    :declined => :skipped
+    :failed(problem) => {
+      :failed(again) = @find_problem(setup, against) else return :intermittent(problem)
+      failure(problem, again)
+    }
+  }
 }
 
 // The outcome of a setup whose two renders both failed.
@@ -176,9 +197,12 @@ fn failure(first: Problem, second: Problem) -> Outcome {
   if first.symptom == second.symptom { :failed(first) } else { :intermittent(first) }
 }
 
+// What came of one render of a trial.
+type Attempt = matched | failed(Problem) | declined
+
 // Renders a trial once, and says what's wrong with it. With `keeps_sound`, one that differs from
 // its reference is shelved.
-fn Judge.find_problem(self, setup: Setup, against: Setup, keeps_sound: Bool = false) -> Problem? {
+fn Judge.find_problem(self, setup: Setup, against: Setup, keeps_sound: Bool = false) -> Attempt {
   claim before Renderer.render(job) { identical(job, Job(@preset, setup)) }
   claim before Judge.load(_, loaded, _) { identical(loaded, against) }
 
@@ -187,22 +211,25 @@ fn Judge.find_problem(self, setup: Setup, against: Setup, keeps_sound: Bool = fa
     Renderer.render.calls is [call] and match call.result {
       some(:rendered(trial)) => any Judge.load(_, _, _) returned reference {
         match compare.first_mismatch(reference, trial, @plan.standard) {
-          some(mismatch) => result is some(problem) and identical(problem.mismatch, mismatch)
-          none => result is none
+          some(mismatch) => result is :failed(problem) and identical(problem.mismatch, mismatch)
+          none => result is :matched
         }
       }
-      some(:failed(problem)) => identical(result, problem)
+      some(:failed(problem)) => identical(result, :failed(problem))
+      some(:declined) => result is :declined
       else => false
     }
   }
 
   standard = @plan.standard
-  trial = @render(setup) catch Problem(problem) { return problem }
+  trial = (@render(setup) catch Problem(problem) { return :failed(problem) }) else return :declined
   reference = @load(against, trial.audio.channels)
-  problem = cores.compute(() => symptoms.diagnose(reference, trial, standard)) else fail NoAnswer {}
-  prove identical(problem, symptoms.diagnose(reference, trial, standard))
-  if keeps_sound and problem is not none { @shelve(setup, trial) }
-  problem
+  diagnosis = cores.compute(() => symptoms.diagnose(reference, trial, standard))
+    else fail NoAnswer {}
+  prove identical(diagnosis, symptoms.diagnose(reference, trial, standard))
+  problem = diagnosis else return :matched
+  if keeps_sound { @shelve(setup, trial) }
+  :failed(problem)
 }
 
 // Whether two trials whose sound was kept agree within the tolerance.
@@ -228,19 +255,21 @@ fn Judge.load(self, setup: Setup, channels: Channels? = none) -> Render {
   fail CannotRun { message: "a {kind}'s temporary file was damaged" }
 }
 
-fn Judge.render_in_full(self, setup: Setup) -> Render {
-  render = @render(setup)
+fn Judge.render_in_full(self, setup: Setup) -> Render? {
+  render = try @render(setup)
   if symptoms.unfit_as_reference(render, @plan.standard) is some(problem) { fail problem }
   render
 }
 
-fn Judge.render(self, setup: Setup) -> Render {
+// Returns none if the renderer declines the job.
+fn Judge.render(self, setup: Setup) -> Render? {
   match take Renderer.render(Job(@preset, setup)) {
     :rendered(render) => {
       Known.note_length(render.audio.frames())
       render
     }
     :failed(problem) => fail problem
+    :declined => none
     :cannot_run(message) => fail CannotRun { message }
     :timed_out | :canceled | :malformed => fail NoAnswer {}
   }

@@ -26,6 +26,7 @@ fn letter(outcome: Outcome) -> Text {
     :intermittent(_) => "I"
     :disagreed(_) => "D"
     :canceled => "c"
+    :skipped => "s"
   }
 }
 
@@ -42,6 +43,16 @@ test "the slots are all used" {
 test "a failed reference cancels only its own comparisons, which aren't rendered" {
   expect simulate(only: [], () => outcomes("crashes clicks")) == "..F..F ..F..F Fccccc"
   expect Renders.jobs().size == 3 * 2 + 10 + 4  // The four trials that click are rendered again.
+}
+
+test "a trial that's declined is skipped, and isn't rendered again" {
+  expect simulate(only: [], () => outcomes("unsaved")) == "...sss ...sss ...sss"
+  expect Renders.jobs().size == 3 * 2 + 15
+}
+
+test "a reference that's declined is rendered once, and its trials are skipped without a render" {
+  expect simulate(only: [], () => outcomes("unmuted")) == "...... ...... ssssss"
+  expect Renders.jobs().size == 2 * 2 + 1 + 10
 }
 
 test "a hang costs only its own render" { expect outcomes("hangs") == "..F..F ..F..F ..F..F" }
@@ -90,6 +101,13 @@ test "a reference fails if either render crashes or hangs, and its trials are ca
   expect Renderer.render.calls.size == 2 and Known.disagreement() is none
 }
 
+test "a reference that's only declined the second time is skipped too, unless it had failed" {
+  (first, due) = each((steady(), "ss"), (steady(119), "Ic"))
+  reference = outcome_of(plain(), [:rendered(first), :declined])
+  expect letter(reference) + letter(outcome_of(Setup { chunks: [7] }, [])) == due
+  expect Renderer.render.calls.size == 2
+}
+
 test "a reference fails if either render stops early, or isn't finite" {
   (unfit, symptom) = each(
     (steady(119), symptoms.Symptom.bad_output),
@@ -113,6 +131,7 @@ test "a failure is steady only if its symptom comes back, and has its first rend
     (:failed(Problem { symptom: :hang, detail: "first" }), :intermittent(first)),
     (:rendered(steady_but(5, F32.nan())), :intermittent(first)),
     (:rendered(steady()), :intermittent(first)),
+    (:declined, :intermittent(first)),
   )
   expect outcome_of(setup, [:failed(first), second]) == due
 }

@@ -11,6 +11,7 @@ pub type Outcome =
   | intermittent(Problem)  // A render failed like this, and the other had no such symptom.
   | disagreed(Mismatch)    // Only a reference ends this way.
   | canceled               // Its reference failed, or the preset is unrepeatable.
+  | skipped                // The renderer declined it or its reference, and no render of it failed.
 
 pub data Disagreement { setup: Setup, mismatch: Mismatch }
 

@@ -118,7 +118,7 @@ fn shows_symptom(referee: Judge, bug: Finding, size: ChunkSize) -> Bool? {
   match referee.outcome(Setup { ..bug.setup, chunks: [size] }) {
     :matched => false
     :failed(problem) => problem.symptom == bug.problem.symptom
-    :intermittent(_) | :disagreed(_) | :canceled => none
+    :intermittent(_) | :disagreed(_) | :canceled | :skipped => none
   }
 }
 

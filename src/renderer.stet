@@ -35,9 +35,11 @@ pub fn Job.new(preset: Preset, setup: Setup) -> Job {
   Job { preset: preset.name, controls: preset.controls, chunks: setup.sizes(), changes, reloads }
 }
 
-// `failed` is the effect's fault. `cannot_run` isn't, and means that the run can't go on.
+// `failed` is the effect's fault. `declined` and `cannot_run` aren't, and the last means that the
+// run can't go on.
 pub port Renderer {
-  render(job: Job) within forever -> rendered(Render) | failed(Problem) | cannot_run(Text)
+  render(job: Job) within forever
+    -> rendered(Render) | failed(Problem) | declined | cannot_run(Text)
 }
 
 pub data Program {

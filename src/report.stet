@@ -59,6 +59,7 @@ pub fn Report.is_clean(self) -> Bool {
     checked => checked.verdict is :judged(tally)
       and tally.failures.is_empty()
       and tally.canceled.is_empty()
+      and tally.skipped == 0
   )
 }
 
@@ -128,7 +129,9 @@ fn tally_lines(name: Str, tally: Tally, plain_chunk: ChunkSize) -> List<Text> {
     by_reference.increment(setup.reference(plain_chunk).describe())
   }
 
-  var lines: List<Text> = ["  {name}: {tally.matched} matched, {tally.failures.size} failed"]
+  var counts = "  {name}: {tally.matched} matched, {tally.failures.size} failed"
+  if tally.skipped > 0 { counts.add(", {tally.skipped} skipped") }
+  var lines: List<Text> = [counts]
   for reference, count in by_reference {
     lines.push("    {count} canceled, since this reference failed: {reference}")
   }

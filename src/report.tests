@@ -155,6 +155,12 @@ test "nor is it clean if a setup was never compared" {
   expect not Report([result_of("hall", :judged(Tally { matched: 1, canceled }))], 8).is_clean()
 }
 
+test "a skipped setup is only counted, and since it wasn't compared, the run isn't clean" {
+  findings = Report([result_of("warm", :judged(Tally { matched: 6, skipped: 5 }))], 8)
+  expect findings.text([]) == "Presets\n  warm: 6 matched, 0 failed, 5 skipped\n"
+  expect not findings.is_clean()
+}
+
 // Few values, so that failures often share a symptom, a cause or both.
 type Heading = crash | drift | click
 

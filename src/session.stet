@@ -18,6 +18,7 @@ pub type Verdict = unrepeatable(Disagreement) | judged(Tally)
 // Each planned setup is counted once. The failures end with those that weren't planned.
 pub data Tally {
   matched: Size = 0,
+  skipped: Size = 0,
   canceled: List<Setup> = [],
   failures: List<Failure> = [],
   edges: Map<Text, Edge> = Map(),  // by the key of a bug's simplest setup
@@ -64,7 +65,7 @@ pub fn run(plan: Plan, jobs: Size, scratch: Path, pinpoints: Bool = false) -> Li
   }
 }
 
-type Checked = matched | canceled(Setup) | failed(Failure)
+type Checked = matched | skipped | canceled(Setup) | failed(Failure)
 
 fn check_preset(referee: Judge) -> Verdict {
   claim before Judge.outcome(asked, _) { identical(asked.preset, referee.preset) }
@@ -181,6 +182,7 @@ fn findings_except(keys: Set<Text>) -> List<Finding> {
 fn Tally.add(edit self, checked: Checked) {
   match checked {
     :matched => @matched += 1
+    :skipped => @skipped += 1
     :canceled(setup) => @canceled.push(setup)
     :failed(failure) => @failures.push(failure)
   }
@@ -208,6 +210,7 @@ fn check_setup(referee: Judge, setup: Setup) -> Checked {
   }
 
   claim if succeeds and result is :matched { was_judged(setup, :matched) }
+  claim if succeeds and result is :skipped { was_judged(setup, :skipped) }
 
   // Both setups of a failure were really judged, and had just the problems that it gives. Either
   // both are steady, or they're one intermittent setup.
@@ -224,6 +227,7 @@ fn check_setup(referee: Judge, setup: Setup) -> Checked {
 
   match referee.outcome(setup) {
     :matched => :matched
+    :skipped => :skipped
     :canceled | :disagreed(_) => :canceled(setup)
     :failed(problem) => :failed(isolate(referee, Finding { setup, problem }))
     :intermittent(problem) => {
@@ -241,14 +245,19 @@ fn isolate(referee: Judge, found: Finding) -> Failure {
   Failure { found, simplest }
 }
 
-// The preset was judged, and none of its setups failed or was canceled.
+// The preset was judged, and none of its setups failed, was canceled or was skipped.
 pub spec fn is_faultless(verdict: Verdict) -> Bool {
-  verdict is :judged(tally) and tally.failures.size == 0 and tally.canceled.size == 0
+  verdict is :judged(tally)
+    and tally.failures.size == 0
+    and tally.canceled.size == 0
+    and tally.skipped == 0
 }
 
-// No failure is dropped or given another symptom, and nothing more is canceled.
+// No failure is dropped or given another symptom, no skip is forgotten, and nothing more is
+// canceled.
 spec fn keeps_failures(earlier: Tally, later: Tally) -> Bool {
   identical(later.canceled, earlier.canceled)
+    and later.skipped >= earlier.skipped
     and later.failures.size >= earlier.failures.size
     and every index, failure in earlier.failures {
       identical(later.failures[index].found, failure.found)

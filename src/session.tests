@@ -86,6 +86,20 @@ test "narrowing doesn't go through an intermittent failure, which is reported on
     == ["flaked"]
 }
 
+test "skipped setups are counted apart from those that failed or were canceled" {
+  expect tally_of("unmuted") == Tally { matched: 12, skipped: 6 }
+
+  tally = tally_of("unsaved crashes")
+  expect (tally.matched, tally.failures.size, tally.canceled.size, tally.skipped) == (6, 1, 5, 6)
+}
+
+// Chunks of just 5, 3 or 2 are declined too, but only those of 7 were planned.
+test "narrowing passes over a skipped setup, which only counts if it was planned" {
+  tally = tally_of("picky clicks")
+  expect tally.causes() == ["click: chunks of 5, 3"]
+  expect (tally.matched, tally.failures.size, tally.skipped) == (6, 6, 6)
+}
+
 test "references that disagree during narrowing withdraw the preset's failures" {
   expect verdict_of("zips lurks") is :unrepeatable(found) and found.mismatch.frame == 9
 }
