@@ -10,7 +10,7 @@ import tasks
 import ./audio { Audio }
 import ./judge { CannotRun }
 import ./plans { Plan }
-import ./renderer { Job, Program, Renderer }
+import ./renderer { Job, Program, Renderer, SkipCode }
 import ./report { Bug, Report }
 import ./run_folder { RunFolder }
 import ./session
@@ -26,6 +26,7 @@ data Options {
   jobs: Jobs?,            // how many renders to run at once (default: one for each core)
   timeout: Timeout = 1m,  // a render that takes longer is a hang
   pinpoint: Bool,         // spend more renders on finding each bug's real cause
+  skip_code: SkipCode?,   // a render that exits with N is skipped, and isn't a crash
 }
 
 Options is cli.Cli {
@@ -83,8 +84,8 @@ fn prepare(options: Options) -> (Plan, Program) {
   }
 
   folder = RunFolder.create(options.out?.path() else "samesound-out", input)
-  (name, timeout) = (options.renderer, options.timeout)
-  (plan, Program { name, timeout, folder, input, rate, channels, frames })
+  (name, timeout, skip_code) = (options.renderer, options.timeout, options.skip_code)
+  (plan, Program { name, timeout, skip_code, folder, input, rate, channels, frames })
 }
 
 // Saves a bug's simplest job beside its reference's, and returns the shell line that renders it.

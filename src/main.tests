@@ -48,6 +48,22 @@ test "a failed reference has nothing to pinpoint" {
   expect run_on("--pinpoint", "unused", "") == crashed()
 }
 
+test "a code other than the skip code is still a crash" {
+  expect run_on("--skip-code {each(2, 77, 255)}", "unused", "") == crashed()
+}
+
+test "a run in which everything is skipped has no bug, but doesn't exit with 0" {
+  expect run_on("--skip-code 1 {each("", "--pinpoint")}", "unused", "") == CommandResult {
+    exit_code: 1,
+    stdout: "Presets\n  default: 0 matched, 0 failed, 12 skipped\n",
+  }
+}
+
+test "a skip code has to be from 1 to 255" {
+  ended = run_on("--skip-code {each("0", "256", "-1", "1.5", "x", "")}", "unused", "")
+  expect ended.exit_code == 2 and ended.stdout == "" and ended.stderr.contains("--skip-code")
+}
+
 test "a plan can't ask for cuts" {
   ended = run_on("--plan plan.json --pinpoint", "plan.json", `{"cuts":[[24000]]}`)
   expect ended.exit_code == 2 and ended.stdout == "" and ended.stderr.contains("in the plan")

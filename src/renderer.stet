@@ -42,9 +42,12 @@ pub port Renderer {
     -> rendered(Render) | failed(Problem) | declined | cannot_run(Text)
 }
 
+pub type SkipCode = Int where 1 <= it <= 255
+
 pub data Program {
   name: cli.Setting,
   timeout: Duration,
+  skip_code: SkipCode?,  // what it exits with to decline a job
   folder: RunFolder,
   input: List<u8>,  // a WAV file
   // The input's format, which every output has to have.
@@ -75,6 +78,7 @@ pub Program is Renderer {
       if tasks.is_canceled() { return :canceled }
       return match e {
         Problem(problem) => :failed(problem)
+        Declined(_) => :declined
         NotStarted(cause) => :cannot_run("can't run {@name.text()}: {cause.reason}")
         io.Error(cause) => :cannot_run("{cause}")
       }
@@ -84,6 +88,7 @@ pub Program is Renderer {
   }
 }
 
+data Declined {}
 data NotStarted { reason: Text }
 
 const input_name = "input.wav"
@@ -99,7 +104,7 @@ fn Program.render_in(self, folder: Path, opened: io.Folder, job: Job) -> Render 
     any read_output(_, wanted) returned sound {
       wanted == @frames + result.latency and identical(result.audio, sound)
     }
-      and any run(_, timeout, _) returned latency {
+      and any run(_, timeout, _, _) returned latency {
         timeout == @timeout and result.latency == latency
       }
   }
@@ -112,7 +117,7 @@ fn Program.render_in(self, folder: Path, opened: io.Folder, job: Job) -> Render 
   program = @name.setting()
   command: Command =
     "{program} {any_argument(job_file)} {any_argument(input)} {any_argument(output)}"
-  latency = run(command, @timeout, opened)
+  latency = run(command, @timeout, opened, @skip_code)
 
   sound = read_output(opened, @frames + latency)
   if not is_input_intact(opened, @input) { fail bad_output("it changed its input file") }
@@ -166,7 +171,7 @@ table renderers_fault(reason: system.FsError) -> Str? {
 }
 
 // Runs the renderer to its end, and returns the latency that it declared.
-fn run(command: Command, timeout: Duration, folder: io.Folder) -> Frames {
+fn run(command: Command, timeout: Duration, folder: io.Folder, skip_code: SkipCode?) -> Frames {
   options = exec.Start {
     group: :tree(0s),  // Whatever it starts ends with it.
     // It may crash hundreds of times.
@@ -183,6 +188,7 @@ fn run(command: Command, timeout: Duration, folder: io.Folder) -> Frames {
 
   match ended.status {
     :exited(0) => scanner.finish()
+    :exited(code) if code == skip_code => fail Declined {}
     :exited(code) => fail crash("exited with code {code}", ended.error)
     :killed(signal) => fail crash("killed by {signal_name(signal)}", ended.error)
     :canceled | :failed(:canceled) if overrun is some(problem) => fail problem

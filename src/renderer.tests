@@ -7,9 +7,9 @@ with Exec, Scripts = FakeExec.new(),
   Net = FakeStreams.new(),
   Fs, Disk, FileInfo, FileControl = FakeDisk.new()
 
-fn play(script: Script) -> Frames {
+fn play(script: Script, skip_code: SkipCode? = none) -> Frames {
   Exec.register("effect", script)
-  run("effect", 10s, io.Folder.open_or_create("work"))
+  run("effect", 10s, io.Folder.open_or_create("work"), skip_code)
 }
 
 test "the latency is found among whatever else is printed" {
@@ -44,6 +44,16 @@ test "a crash is reported with the renderer's last words" {
   }
 
   expect play(Script { code: 1 }) fails Problem { detail: "exited with code 1", .. }
+}
+
+test "only the code that's named declines a job, whatever was printed" {
+  (code, skip_code) = (each(1, 77, 255), each(none, some(1), some(77), some(255)))
+  script = Script { code, steps: [:stdout("latency=soon\n")] }
+  if code == skip_code {
+    expect play(script, skip_code) fails Declined {}
+  } else {
+    expect play(script, skip_code) fails Problem { symptom: :crash, .. }
+  }
 }
 
 test "a hang is killed, even if it ignores signals" {
