@@ -2,6 +2,7 @@
 import tasks
 import ./groups { Group }
 import ./judge { Judge }
+import ./ledger { Outcome }
 import ./narrow { Finding }
 import ./session { Failure, was_judged }
 import ./setups { ChunkSize, Condition, Setup }
@@ -122,9 +123,9 @@ fn shows_symptom(referee: Judge, bug: Finding, size: ChunkSize) -> Bool? {
   }
 }
 
-// Renders once more each accepted reference that a steady bug was judged against, and returns those
-// that fail. One that sounds different is recorded as a disagreement.
-pub fn recheck_references(referee: Judge, bugs: [Group]) -> List<Finding> {
+// Renders once more each accepted reference that a steady bug was judged against, and returns each
+// with its new outcome. One that sounds different is recorded as a disagreement.
+pub fn recheck_references(referee: Judge, bugs: [Group]) -> List<(Setup, Outcome)> {
   claim if every bug in bugs { bug.causes is none } {
     Judge.outcome never called and Judge.recheck never called
   }
@@ -136,15 +137,7 @@ pub fn recheck_references(referee: Judge, bugs: [Group]) -> List<Finding> {
     if referee.outcome(reference) is :matched { accepted[reference.key()] = reference }
   }
 
-  tasks
-    .map(accepted.values(), setup => {
-      if referee.recheck(setup) is :intermittent(problem) {
-        some(Finding { setup, problem })
-      } else {
-        none
-      }
-    })
-    .filter_map(lapse => lapse)
+  tasks.map(accepted.values(), setup => (setup, referee.recheck(setup)))
 }
 
 // Whether the size that was said not to show a bug's symptom is that of `lapse`, which has shown

@@ -24,7 +24,7 @@ const crash = Problem { symptom: :crash, detail: "" }
 const hang = Problem { symptom: :hang, detail: "" }
 
 // A host that feeds its effect in chunks, as README.md says. Each word in a preset's name turns on
-// a bug.
+// a bug, or makes it decline some jobs.
 data ChunkedEffect {}
 
 ChunkedEffect is Renderer {
@@ -32,6 +32,10 @@ ChunkedEffect is Renderer {
     _ = Renders.start(job)
     Renders.end()
     bugs = job.preset.words().list()
+    if bugs.has("even") and job.chunks.size > 1 { return :declined }
+    if bugs.has("picky") and job.chunks == [22] { return :declined }
+    if bugs.has("needy") and job.chunks == [12] and job.reloads.is_empty() { return :declined }
+
     latency = if bugs.has("delays") { 30 } else { 0 }
     var samples = List.filled(latency, F32(0.0)) + List.filled(120, F32(0.5))
     for (from, to) in chunks_of(job, samples.size) {
@@ -58,6 +62,7 @@ ChunkedEffect is Renderer {
     if bugs.has("zips") and size > 8 and not job.changes.is_empty() { samples[10] = 0.6 }
     if job.chunks == [8] and job.reloads.is_empty() and times_rendered(job) == 3 {
       if bugs.has("tires") { return :failed(crash) }
+      if bugs.has("quits") { return :declined }
       if bugs.has("wanders") { samples[119] = 0.6 }
       if bugs.has("stops") { samples.truncate(119) }
     }
@@ -166,6 +171,16 @@ test "an intermittent cut clears nothing, and is reported" {
   ]
 }
 
+test "a skipped cut clears nothing, and isn't counted" {
+  expect pinpointed("clicks even", one_reload) == [
+    "Click",
+    "#1 it, caused by save and reload",
+    "simplest: chunks of 8; reload at 43",
+    "Presets",
+    "it: 1 matched, 1 failed",
+  ]
+}
+
 test "the setups that narrowing went through aren't counted, once cuts replace their reloads" {
   expect pinpointed("clicks", `"chunks": [], "reloads": [[11, 22, 33, 45]]`) == [
     "Click",
@@ -201,8 +216,8 @@ test "a condition that only changes the symptom isn't a cause" {
   ]
 }
 
-test "it stays a cause if the rest fails at another sample, or intermittently" {
-  expect pinpointed(each("ticks fades early", "ticks fades wavers"), twelves)[1..4] == [
+test "it stays a cause if the rest fails at another sample or intermittently, or is skipped" {
+  expect pinpointed("ticks fades {each("early", "wavers", "needy")}", twelves)[1..4] == [
     "#1 it, caused by chunk size + save and reload",
     "simplest: chunks of 12; reload at 48",
     "edge: chunks of 12 show it, but not 11",
@@ -273,6 +288,11 @@ test "so does the reference's size, with the rest of the bug's setup" {
     == ["edge: not found", "edge: chunks of 12 show it, but not 11"]
 }
 
+test "a skipped size stops the search too, and isn't counted" {
+  expect pinpointed("bursts picky", long_chunks)[3..]
+    == ["edge: not found", "Presets", "it: 1 matched, 1 failed"]
+}
+
 test "a reference whose last render sounds different makes the preset unrepeatable" {
   expect pinpointed("bursts wanders", long_chunks)
     == ["Presets", "it: unrepeatable, so not judged", "two renders disagree with chunks of 8"]
@@ -292,6 +312,23 @@ test "one that wasn't planned takes nothing from the count of those that matched
   lines = pinpointed("zips tires", "{long_chunks}, \"changes\": [{changes}]")
   expect lines[..3] == ["Crash", "#1 it, intermittent", "simplest: chunks of 8; b=1 at 6"]
   expect lines.last() == "it: 3 matched, 2 failed"
+}
+
+test "one whose last render is declined is skipped, and hides no failure" {
+  expect pinpointed("chokes quits", long_chunks) == [
+    "Crash",
+    "#1 it, caused by chunk size",
+    "simplest: chunks of 64",
+    "edge: chunks of 9 show it, but not 8",
+    "Presets",
+    "it: 0 matched, 1 failed, 1 skipped",
+  ]
+}
+
+test "it's only counted as skipped if it was planned" {
+  changes = `[{"at": 5, "control": "a", "value": 1}, {"at": 6, "control": "b", "value": 1}]`
+  expect pinpointed("zips quits", "{long_chunks}, \"changes\": [{changes}]").last()
+    == "it: 3 matched, 1 failed"
 }
 
 test "an edge is withdrawn if its second size goes on to show the symptom" {

@@ -160,13 +160,20 @@ fn follow_up(referee: Judge, edit tally: Tally, end: Size) {
   }
 }
 
-// Rechecks the references. One that fails this late is intermittent, but cancels nothing.
+// Rechecks the references. One that fails this late is intermittent, and one that's declined is
+// skipped, but what was judged against it stands.
 fn count_lapses(referee: Judge, edit tally: Tally, planned: Set<Text>) {
   claim keeps_failures(old tally, tally)
 
   bugs = groups.gather(tally.failures, referee.plan.plain_chunk)
-  for lapse in pinpoint.recheck_references(referee, bugs) {
-    if planned.has(lapse.setup.key()) { tally.matched -= 1 }
+  for (setup, outcome) in pinpoint.recheck_references(referee, bugs) {
+    if planned.has(setup.key()) {
+      if outcome is :intermittent(_) | :skipped { tally.matched -= 1 }
+      if outcome is :skipped { tally.skipped += 1 }
+    }
+
+    :intermittent(problem) = outcome else continue
+    lapse = Finding { setup, problem }
     tally.failures.push(Failure { found: lapse, simplest: lapse, is_intermittent: true })
     for bug in bugs {
       edit edge = tally.edges.get(bug.simplest.setup.key()) else continue
