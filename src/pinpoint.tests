@@ -356,6 +356,7 @@ test "searches that run at once give the results of one render at a time" {
 
 table Fate    | symptom: Symptom? | start: Int? | channel: Int {
   sound       | none              | none        | 0
+  declined    | none              | none        | 0
   crash       | :crash            | none        | 0
   click       | :click            | 100         | 0
   loud_click  | :click            | 100         | 0
@@ -365,6 +366,7 @@ table Fate    | symptom: Symptom? | start: Int? | channel: Int {
 }
 
 fn Fate.answer(self, job: Job) -> Renderer.render {
+  if self is :declined { return :declined }
   if self is :crash { return :failed(crash) }
   var samples = List.filled(240, F32(1 + job.changes.sum(change => change.at)))
   if @start is some(frame) {
@@ -427,7 +429,7 @@ test "a reload that was only a cut doesn't hide another that really is to blame"
 
 // An effect whose bugs follow no pattern. The seed gives each job a time to take, and a fate for
 // each of its renders.
-data ArbitraryEffect { seed: u32 }
+data ArbitraryEffect { seed: u32, declines: Bool }
 
 fn ArbitraryEffect.roll(self, job: Job) -> u8 { sha256.sha256("{@seed} {json.encode(job)}")[0] }
 
@@ -442,6 +444,9 @@ fn ArbitraryEffect.fates(self, job: Job) -> [Fate; 3] {
     (false, 7) => [:late_click; 3]
     (false, 8) => [:nan; 3]
     (false, 9) => [:click, :sound, :sound]
+    (true, 5..=7) if @declines => [:sound, :sound, :declined]
+    (_, 10) if @declines => [:declined; 3]
+    (false, 11) if @declines => [:click, :declined, :declined]
     else => [:sound; 3]
   }
 }
@@ -462,11 +467,17 @@ fn ArbitraryEffect.verdict(self, plan: Plan, jobs: Size, pinpoints: Bool) -> Ver
 
 // The rest is a plain model of pinpointing, which works from the fates alone.
 
-// Returns none if the setup is intermittent, or can't be judged. Any other must have been rendered.
+// Returns none if the setup is intermittent, skipped or can't be judged. Any other must have been
+// rendered.
 fn ArbitraryEffect.steady_fate(self, setup: Setup) -> Fate? {
   reference = Setup { chunks: [8], changes: setup.changes }
   if setup != reference and @fates(job_for(reference))[0] is not :sound { return none }
   [first, second, _] = @fates(job_for(setup))
+  if first is :declined {
+    expect times_rendered(job_for(setup)) == 1
+    return none
+  }
+
   expect times_rendered(job_for(setup)) >= if first is :sound { 1 } else { 2 }
   if first == second { first } else { none }
 }
@@ -552,7 +563,7 @@ fn ArbitraryEffect.check(self, plan: Plan, before: Tally, tally: Tally) {
   for job in Renders.jobs() {
     expect times_rendered(job) < 3 or rechecked.has(json.encode(job))
     seen = @fates(job)[..times_rendered(job)]
-    bad = seen.first_where(fate => fate is not :sound) else continue
+    bad = seen.first_where(fate => fate is not :sound | :declined) else continue
     alike = tally.failures.filter(failure => failure.found.problem.symptom == bad.symptom)
     if seen.all(fate => fate == bad) {
       expect alike.any(failure => not failure.is_intermittent)
@@ -566,6 +577,14 @@ fn ArbitraryEffect.check(self, plan: Plan, before: Tally, tally: Tally) {
     job = job_for(setup)
     times_rendered(job) > 0 and @fates(job)[..times_rendered(job)].all(fate => fate is :sound)
   })
+
+  expect tally.skipped == plan.setups.count(setup => {
+    job = job_for(setup)
+    seen = @fates(job)[..times_rendered(job)]
+    reference = job_for(Setup { chunks: [8], changes: setup.changes })
+    @fates(reference)[0] is :declined
+      or (seen.has(:declined) and seen.all(fate => fate is :sound | :declined))
+  })
 }
 
 // No cut falls where a chunk ends anyway, so no two setups have the same job.
@@ -574,10 +593,13 @@ const busy = `"chunks": [[40], [7, 13]], "reloads": [[31, 74]], "changes": [[`
 
 // A generated Random may repeat one number forever, and then no temporary folder has a name of its
 // own.
-test "whichever renders fail, what's pinpointed is what a plain model gives" (seed: u32, jobs: u8)
-    with Random = FakeRandom.new() {
+test "whichever renders fail, what's pinpointed is what a plain model gives" (
+  seed: u32,
+  jobs: u8,
+  declines: Bool,
+) with Random = FakeRandom.new() {
   set_time_limit(120s)
-  effect = ArbitraryEffect { seed }
+  effect = ArbitraryEffect { seed, declines }
   plan = plan_of("a", busy)
   plain = with Renders = Activity.new() { effect.verdict(plan, 1, false) }
   :judged(before) = plain else panic("no reference differs in its first two renders")

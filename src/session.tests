@@ -174,9 +174,9 @@ test "two searches race for one reference and one simpler render" {
 
 // An effect whose bugs follow no pattern. The seed gives each job a time to take, and a fate for
 // its first render and for its second.
-data ArbitraryEffect { seed: u32 }
+data ArbitraryEffect { seed: u32, declines: Bool }
 
-type Fate = sound | crash | hang | click
+type Fate = sound | crash | hang | click | declined
 
 fn ArbitraryEffect.roll(self, job: Job) -> u8 { sha256.sha256("{@seed} {json.encode(job)}")[0] }
 
@@ -191,6 +191,9 @@ fn ArbitraryEffect.fates(self, job: Job) -> (Fate, Fate) {
     (_, 8) => (:hang, :crash)
     (false, 9) => (:click, :sound)
     (false, 10) => (:crash, :click)
+    (_, 11) if @declines => (:declined, :crash)
+    (_, 12) if @declines => (:sound, :declined)
+    (_, 13) if @declines => (:crash, :declined)
     else => (:sound, :sound)
   }
 }
@@ -209,6 +212,7 @@ ArbitraryEffect is Renderer {
     var samples = List.filled(120, level)
     (first, second) = @fates(job)
     fate = if is_later { second } else { first }
+    if fate is :declined { return :declined }
     if fate is :hang { return :failed(Problem { symptom: :hang, detail: "" }) }
     if fate is :crash { return :failed(Problem { symptom: :crash, detail: "" }) }
     if fate is :click { samples[110] += 1.0 }
@@ -219,9 +223,13 @@ ArbitraryEffect is Renderer {
 // Works out from the fates alone what should be said of a setup.
 fn ArbitraryEffect.expected(self, preset: Preset, setup: Setup) -> Text {
   reference = Setup { chunks: [8], changes: setup.changes }
-  if setup != reference and @fates(Job(preset, reference)) != (:sound, :sound) { return "canceled" }
+  if setup != reference and @fates(Job(preset, reference)) != (:sound, :sound) {
+    return if @expected(preset, reference) == "skipped" { "skipped" } else { "canceled" }
+  }
+
   match @fates(Job(preset, setup)) {
     (:sound, second) if second is :sound or setup != reference => "matched"
+    (:declined, _) | (:sound, :declined) => "skipped"
     (:sound, :click) => "unrepeatable"
     (:sound, second) => "intermittent {second.name}"
     (first, second) => if first == second { "{first.name}" } else { "intermittent {first.name}" }
@@ -233,7 +241,11 @@ fn ArbitraryEffect.check(self, plan: Plan, preset: Preset, verdict: Verdict) {
   rendered =
     jobs.map(job => Setup { chunks: job.chunks, changes: job.changes, reloads: job.reloads })
   for setup in rendered {
-    is_enough = @expected(preset, setup) == "matched" and not is_plain(setup.chunks, setup.reloads)
+    is_trial = not is_plain(setup.chunks, setup.reloads)
+    expect not is_trial
+      or @expected(preset, Setup { chunks: [8], changes: setup.changes }) == "matched"
+    is_enough = (is_trial and @expected(preset, setup) == "matched")
+      or @fates(Job(preset, setup)).0 is :declined
     expect rendered.count(other => other == setup) == if is_enough { 1 } else { 2 }
   }
 
@@ -243,8 +255,10 @@ fn ArbitraryEffect.check(self, plan: Plan, preset: Preset, verdict: Verdict) {
   :judged(tally) = verdict else return
 
   expect tally.matched == plan.setups.count(setup => @expected(preset, setup) == "matched")
+  expect tally.skipped == plan.setups.count(setup => @expected(preset, setup) == "skipped")
   expect tally.canceled == plan.setups.filter(setup => @expected(preset, setup) == "canceled")
-  failing = plan.setups.filter(setup => @expected(preset, setup) is not "matched" | "canceled")
+  failing =
+    plan.setups.filter(setup => @expected(preset, setup) is not "matched" | "skipped" | "canceled")
   expect tally.failures.first_items(failing.size).map(failure => failure.found.setup) == failing
   for failure in tally.failures {
     due = @expected(preset, failure.found.setup)
@@ -261,7 +275,7 @@ fn ArbitraryEffect.check(self, plan: Plan, preset: Preset, verdict: Verdict) {
   // setup that fails in that way and asks no more of the host. If it's intermittent, it's that one.
   for setup in rendered {
     seen = @expected(preset, setup)
-    expect seen == "matched" or tally.failures.any(failure => {
+    expect seen is "matched" | "skipped" or tally.failures.any(failure => {
       given = failure.simplest.setup
       @expected(preset, given) == seen
         and if seen.starts_with("intermittent") {
@@ -307,10 +321,13 @@ fn demands(setup: Setup) -> List<Int> {
 
 // A generated Random may repeat one number forever, and then no temporary folder has a name of its
 // own.
-test "whichever renders fail, the verdicts are those of a plain model" (seed: u32, jobs: u8)
-    with Random = FakeRandom.new() {
+test "whichever renders fail, the verdicts are those of a plain model" (
+  seed: u32,
+  jobs: u8,
+  declines: Bool,
+) with Random = FakeRandom.new() {
   set_time_limit(120s)
-  effect = ArbitraryEffect { seed }
+  effect = ArbitraryEffect { seed, declines }
   plan = plan_for(["a", "bb"])
   limit = Int(jobs) % 5 + 1
   results = with Renderer = effect { run(plan, limit, "work") }
