@@ -76,6 +76,9 @@ fn prepare(options: Options) -> (Plan, Program) {
     options.input is none or every sample in played.samples { sample.is_finite() }
   }
 
+  // The renderer only has a skip code if the developer named it.
+  claim if succeeds { result.1.skip_code == options.skip_code }
+
   sound = read_input(options.input)
   plan = read_plan(options.plan, sound)
   (rate, channels, frames) = (sound.rate, sound.channels, plan.standard.frames)

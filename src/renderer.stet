@@ -63,6 +63,10 @@ pub Program is Renderer {
       render.audio.rate == @rate and render.audio.channels == @channels
     }
 
+    // Nothing is declined unless a skip code was named, and no other code is taken for it.
+    claim if result is :declined { @skip_code is not none and run failed Declined {} }
+    claim before run(_, _, _, code) { code == @skip_code }
+
     // However much the renderer wrote, no more is held than a comparison can use.
     claim if result is :rendered(render) { render.audio.frames() <= @frames + render.latency }
 
@@ -172,20 +176,13 @@ table renderers_fault(reason: system.FsError) -> Str? {
 
 // Runs the renderer to its end, and returns the latency that it declared.
 fn run(command: Command, timeout: Duration, folder: io.Folder, skip_code: SkipCode?) -> Frames {
-  options = exec.Start {
-    group: :tree(0s),  // Whatever it starts ends with it.
-    // It may crash hundreds of times.
-    limits: [exec.ResourceLimit { resource: :core, soft: 0, hard: 0 }],
+  // A job is declined exactly when the renderer exits with the code that was named.
+  claim any supervise(_) returned ending {
+    (fails Declined) == (ending.0.status is :exited(code) and code == skip_code)
   }
 
   var scanner = LatencyScanner {}
-  (ended, overrun) = tasks.race(
-    () => exec.run_streaming(command, options, on_output: chunk => scanner.add(chunk)) catch e {
-      e.result
-    },
-    () => watch(timeout, folder),
-  )
-
+  (ended, overrun) = supervise(command, timeout, folder, edit scanner)
   match ended.status {
     :exited(0) => scanner.finish()
     :exited(code) if code == skip_code => fail Declined {}
@@ -198,6 +195,27 @@ fn run(command: Command, timeout: Duration, folder: io.Folder, skip_code: SkipCo
     :canceled => fail NotStarted { reason: "the run was interrupted" }
     :timed_out | :too_large => panic("the run was given no limits")
   }
+}
+
+// Returns how the renderer ended, and why if it had to be stopped.
+fn supervise(
+  command: Command,
+  timeout: Duration,
+  folder: io.Folder,
+  edit scanner: LatencyScanner,
+) -> (exec.RunResult, Problem?) {
+  options = exec.Start {
+    group: :tree(0s),  // Whatever it starts ends with it.
+    // It may crash hundreds of times.
+    limits: [exec.ResourceLimit { resource: :core, soft: 0, hard: 0 }],
+  }
+
+  tasks.race(
+    () => exec.run_streaming(command, options, on_output: chunk => scanner.add(chunk)) catch e {
+      e.result
+    },
+    () => watch(timeout, folder),
+  )
 }
 
 const tick = 50ms
