@@ -25,8 +25,9 @@ Samples count from 0, after the declared latency is taken off. Channels count fr
 | `--jobs N` | renders at once | one for each core |
 | `--timeout TIME` | a render that takes longer is a hang | `60s` |
 | `--pinpoint` | spend more renders on finding [each bug's real cause](#pinpointing) | off |
+| `--skip-code N` | the exit code, from 1 to 255, by which your renderer [declines a job](#skipped-setups) | none |
 
-It exits with 0 if everything matched, 1 for a failure or an unrepeatable preset, and 2 if it couldn't finish.
+It exits with 0 if everything matched, 1 for a failure, a skipped setup or an unrepeatable preset, and 2 if it couldn't finish.
 
 An `--input` with no samples, or only zeros, is refused with 2, before anything is rendered or a run folder is made. So is one with a NaN or an infinity, and the first is named. One sample that isn't zero is enough, but a very quiet input can still hide a difference, which may stay within the tolerance.
 
@@ -35,13 +36,22 @@ A setup that fails is rendered a second time, whether it was planned or met whil
 
 This can't rule out chance. A renderer that crashes at random once in 20 renders will crash twice running on about one setup in 400, and that's given a cause that it doesn't have. A setup that matches is rendered only once, so a rare fault can be missed. And a chance failure can stop narrowing early, so that a steady bug is given more causes than it needs.
 
+## Skipped setups
+With `--skip-code N`, a render that exits with N has its setup skipped. It isn't a bug, and isn't rendered again or narrowed. If a reference is skipped, so is each setup that needs it, without being rendered. Narrowing passes over a skipped setup, and tries the next. Any other code, or any signal, is still a crash.
+
+A preset's line counts its planned setups that were skipped, references included, if there were any:
+
+    warm: 6 matched, 1 failed, 5 skipped
+
+Those weren't compared, so the run exits with 1 even if it found no bug. And a skip hides no failure: a setup whose first render fails, and whose second exits with N, is intermittent.
+
 ## Pinpointing
 `--pinpoint` takes four more steps for steady failures. The setups that it tries are judged, reported and counted like any that narrowing meets.
 
 1. **The reload, or its cut?** A reload ends the chunk that it falls in, and the next size follows. So a narrowed failure's reloads are tried as cuts, which give the same chunks with nothing saved or loaded. The cut setup takes its place if it steadily has the same symptom, and sounds the same within the tolerance. For a crash, a hang, unusable output or samples that aren't finite, the symptom is enough. It's printed like `chunks of 512; cut at 24000`, and its job has no reloads and spells out every chunk's size. Each cut counts as one item of "chunk size", and of two equally simple setups, one with no cut is the simpler.
 2. **What only changes the symptom.** If the failure has a first sample, all control changes are left out, then all reloads, then the chunk pattern with its cuts. Where the rest fails steadily at the same sample and channel, with any symptom, that condition stays out and is no longer a cause. `same start:` gives what was left of the bug's simplest setup.
-3. **The edge.** If chunk size is a cause, and the simplest setup has one size and no cut, the gap between that size and the reference's is halved until two neighbors are left. There may be other edges. If a size is intermittent, it prints `edge: not found`.
-4. **The reference again.** Last, each accepted reference that a steady bug's simplest setup was judged against is rendered once more. If it sounds different, the preset is unrepeatable. If it fails, it's an intermittent failure, but cancels nothing.
+3. **The edge.** If chunk size is a cause, and the simplest setup has one size and no cut, the gap between that size and the reference's is halved until two neighbors are left. There may be other edges. If a size is intermittent or skipped, it prints `edge: not found`.
+4. **The reference again.** Last, each accepted reference that a steady bug's simplest setup was judged against is rendered once more. If it sounds different, the preset is unrepeatable. If it fails, it's an intermittent failure, but cancels nothing. If it's declined, it counts as skipped, and what was judged against it stands.
 
 Some lines of one of the demo's bugs:
 
@@ -75,20 +85,23 @@ It's started as `PROGRAM JOB.json INPUT.wav OUTPUT.wav`, several at a time. [dem
 3. Print the effect's declared delay in samples, as a line such as `latency=32`. With no such line it's 0.
 4. Feed that many more samples of silence, write all of the output unshifted, at the input's rate and with its channels, and exit with 0. The output has to be a regular file, and not a link.
 
+To decline a job, such as one with a reload for a preset that can't be saved, exit with a code that you use for nothing else, say 77, and pass `--skip-code 77`. You can do that at any point, since whatever that render printed or wrote is ignored. Its setup is then [skipped](#skipped-setups).
+
 ## What's proved, and what's tested
 Each point says what's proved for every input, and then where that proof stops.
 - **The input.** An `--input` is only encoded for the renderer if it has a sample that isn't zero, and none that isn't finite. That other inputs are accepted, and that a refusal names the right sample and makes no folder, are only tested.
 - **Comparing.** Each render is shifted by the latency that was read from its renderer, and by nothing else. The comparison finds the exact first sample and channel that's beyond the tolerance, and finds none only if there's none. Naming the symptom can't drop or move that mismatch. An output with another rate or number of channels is never compared, and no more of one is held than can be compared. Reading the latency and the WAV file, and printing the mismatch, are only tested.
-- **References.** Each is rendered twice, and is accepted exactly when both renders are whole and finite, and agree to the end of the tail. If either isn't, it fails as the first such render did, and that's steady exactly when the other has the same symptom. If they're whole and finite but differ, that's a disagreement, and one that's recorded is never forgotten. That the preset is then reported as unrepeatable is only tested.
-- **Trials.** Any other setup is rendered just as it was asked for (cuts are under Pinpointing, below), and never before the reference with its own control changes has been accepted. It's only canceled if that reference wasn't, or if two of the preset's references disagreed. It matches exactly when its first render is within the plan's own tolerance, over the whole input and tail. Otherwise it's rendered once more and fails as the first did, and that's steady exactly when the second has the same symptom. Saving the job's file, keeping the reference on disk meanwhile, and sharing outcomes between tasks, are only tested.
+- **References.** Each is rendered twice, unless its first render is declined. It's accepted exactly when both renders are whole and finite, and agree to the end of the tail. If a render that isn't declined falls short of whole and finite, the reference fails as the first such render did, and that's steady exactly when the other has the same symptom. If they're whole and finite but differ, that's a disagreement, and one that's recorded is never forgotten. That the preset is then reported as unrepeatable is only tested.
+- **Trials.** Any other setup is rendered just as it was asked for (cuts are under Pinpointing, below), and never before the reference with its own control changes has been accepted. It's only canceled if that reference was neither accepted nor skipped, or if two of the preset's references disagreed. It matches exactly when its first render is within the plan's own tolerance, over the whole input and tail. Otherwise, unless that render is declined, it's rendered once more and fails as the first did, and that's steady exactly when the second has the same symptom. Saving the job's file, keeping the reference on disk meanwhile, and sharing outcomes between tasks, are only tested.
+- **Skipping.** A job is only declined if its renderer was seen to exit with the code of `--skip-code`, so none is without that option. A setup whose first render is declined is skipped, and isn't given a second. So is a reference whose first render is whole and finite, and whose second is declined. A trial is otherwise only skipped if its reference was, and then it isn't rendered. A setup whose first render fails is never skipped. That exiting with the code always declines the job, reading the option and how the process ended, that narrowing goes on past a skip, and counting and printing the skipped setups, are only tested.
 - **Narrowing.** It keeps the symptom, and never gives a more complex setup. The setup that it gives was judged steady, and had just the problem that's given. An intermittent failure is left as it was found. That it finds a simple one, and that this verdict came from a render, are only tested.
 - **Pinpointing.** Its steps aren't taken without `--pinpoint`. They drop no failure, change no failure's symptom, and cancel nothing more. An intermittent failure is left as it was.
   - A failure's simplest setup is only replaced by one with no reloads that was judged steady, with the problem that's given. Where there's sound, the two were found to sound alike. A job with cuts lists sizes up to the length that it's given. That this length covers the latency, that the sizes give the reloads' chunks, and keeping and comparing the two sounds, are only tested.
   - What's left after clearing a condition was judged steady, from the same sample and channel. That the conditions are tried in order, and that all are cleared that can be, are only tested.
   - The sizes that a search for an edge gives differ by one. With the bug's own changes and reloads, the first is the bug's size or was judged to have its symptom steadily, and the second matched or steadily had another. Which bugs get an edge, that one is found, printing it, and withdrawing it if a reference's last render shows the symptom, are only tested.
-  - A reference's last render only passes if it's whole, finite and within the tolerance of the sound that was kept, and there's none if the preset has no steady bug. Which references get one, and counting one that fails, are only tested.
+  - A reference's last render only passes if it's whole, finite and within the tolerance of the sound that was kept, and there's none if the preset has no steady bug. Which references get one, and counting one that fails or is declined, are only tested.
 - **Grouping.** Each failure of a judged preset is in a group with that preset, its symptom and its causes. No group mixes symptoms, and a preset has only one for each symptom and causes. A group with causes has only steady failures, and a preset's intermittent ones form one group for each symptom. A group's simplest setup is that of one of the preset's failures, and none of the group's failures has a simpler one. Naming the causes, collecting every setup's result, printing the groups and saving their jobs are only tested.
-- **The exit code.** A run only exits with 0 if every setup in the plan was judged to match, for every preset. One that finishes with a failure, a canceled setup or an unrepeatable preset exits with 1, and one that can't finish with 2, unless a signal ends it. That the plan has every combination, and that a sound effect gets 0, are only tested.
+- **The exit code.** A run only exits with 0 if every setup in the plan was judged to match, for every preset. One that finishes with a failure, a canceled or skipped setup or an unrepeatable preset exits with 1, and one that can't finish with 2, unless a signal ends it. That the plan has every combination, and that a sound effect gets 0, are only tested.
 
 Also only tested:
 - In simulation and against a plain model: that every planned setup is counted, that no simpler or intermittent failure is left out of the report, and that a judged preset's results don't depend on the order in which renders finish.
