@@ -88,20 +88,25 @@ It's started as `PROGRAM JOB.json INPUT.wav OUTPUT.wav`, several at a time. [dem
 To decline a job, such as one with a reload for a preset that can't be saved, exit with a code that you use for nothing else, say 77, and pass `--skip-code 77`. You can do that at any point, since whatever that render printed or wrote is ignored. Its setup is then [skipped](#skipped-setups).
 
 ## What's proved, and what's tested
-Each point says what's proved for every input, and then where that proof stops.
-- **The input.** An `--input` is only encoded for the renderer if it has a sample that isn't zero, and none that isn't finite. That other inputs are accepted, and that a refusal names the right sample and makes no folder, are only tested.
-- **Comparing.** Each render is shifted by the latency that was read from its renderer, and by nothing else. The comparison finds the exact first sample and channel that's beyond the tolerance, and finds none only if there's none. Naming the symptom can't drop or move that mismatch. An output with another rate or number of channels is never compared, and no more of one is held than can be compared. Reading the latency and the WAV file, and printing the mismatch, are only tested.
-- **References.** Each is rendered twice, unless its first render is declined. It's accepted exactly when both renders are whole and finite, and agree to the end of the tail. If a render that isn't declined falls short of whole and finite, the reference fails as the first such render did, and that's steady exactly when the other has the same symptom. If they're whole and finite but differ, that's a disagreement, and one that's recorded is never forgotten. That the preset is then reported as unrepeatable is only tested.
-- **Trials.** Any other setup is rendered just as it was asked for (cuts are under Pinpointing, below), and never before the reference with its own control changes has been accepted. It's only canceled if that reference was neither accepted nor skipped, or if two of the preset's references disagreed. It matches exactly when its first render is within the plan's own tolerance, over the whole input and tail. Otherwise, unless that render is declined, it's rendered once more and fails as the first did, and that's steady exactly when the second has the same symptom. Saving the job's file, keeping the reference on disk meanwhile, and sharing outcomes between tasks, are only tested.
-- **Skipping.** A job is only declined if its renderer was seen to exit with the code of `--skip-code`, so none is without that option. A setup whose first render is declined is skipped, and isn't given a second. So is a reference whose first render is whole and finite, and whose second is declined. A trial is otherwise only skipped if its reference was, and then it isn't rendered. A setup whose first render fails is never skipped. That exiting with the code always declines the job, reading the option and how the process ended, that narrowing goes on past a skip, and counting and printing the skipped setups, are only tested.
-- **Narrowing.** It keeps the symptom, and never gives a more complex setup. The setup that it gives was judged steady, and had just the problem that's given. An intermittent failure is left as it was found. That it finds a simple one, and that this verdict came from a render, are only tested.
-- **Pinpointing.** Its steps aren't taken without `--pinpoint`. They drop no failure, change no failure's symptom, and cancel nothing more. An intermittent failure is left as it was.
-  - A failure's simplest setup is only replaced by one with no reloads that was judged steady, with the problem that's given. Where there's sound, the two were found to sound alike. A job with cuts lists sizes up to the length that it's given. That this length covers the latency, that the sizes give the reloads' chunks, and keeping and comparing the two sounds, are only tested.
-  - What's left after clearing a condition was judged steady, from the same sample and channel. That the conditions are tried in order, and that all are cleared that can be, are only tested.
-  - The sizes that a search for an edge gives differ by one. With the bug's own changes and reloads, the first is the bug's size or was judged to have its symptom steadily, and the second matched or steadily had another. Which bugs get an edge, that one is found, printing it, and withdrawing it if a reference's last render shows the symptom, are only tested.
-  - A reference's last render only passes if it's whole, finite and within the tolerance of the sound that was kept, and there's none if the preset has no steady bug. Which references get one, and counting one that fails or is declined, are only tested.
-- **Grouping.** Each failure of a judged preset is in a group with that preset, its symptom and its causes. No group mixes symptoms, and a preset has only one for each symptom and causes. A group with causes has only steady failures, and a preset's intermittent ones form one group for each symptom. A group's simplest setup is that of one of the preset's failures, and none of the group's failures has a simpler one. Naming the causes, collecting every setup's result, printing the groups and saving their jobs are only tested.
-- **The exit code.** A run only exits with 0 if every setup in the plan was judged to match, for every preset. One that finishes with a failure, a canceled or skipped setup or an unrepeatable preset exits with 1, and one that can't finish with 2, unless a signal ends it. That the plan has every combination, and that a sound effect gets 0, are only tested.
+Each point below says what's proved for every input, and then where that proof stops. They share three gaps, which are only tested:
+- **Remembering verdicts.** Each setup is judged once, and its verdict is stored for whatever needs it later. The proofs cover how renders lead to a verdict, and what's done with a stored one. They don't show that each setup gets its own verdict back. Every "was judged" below rests on that, even for the exit code.
+- **Reading and writing.** That's the options, WAV files, the `latency=` line, how a renderer ended, the jobs' files, the sound that's kept on disk for comparing, and the printed report.
+- **Which setup is simpler.** It's the one with fewer chunk sizes, changes, reloads and cuts. The proofs take the program's own count of those on trust.
+
+What's proved:
+- **The input.** An `--input` is only passed to the renderer if it has a sample that isn't zero, and no NaN or infinity. That other inputs are accepted, and that a refusal names the right sample and makes no folder, are only tested.
+- **Comparing.** Each render is shifted by the latency that it declared, and by nothing else. The comparison finds the exact first sample and channel that's beyond the tolerance, and finds none only if there's none. Naming the symptom can't drop or move that mismatch. An output whose rate or number of channels isn't the input's is never compared. Output past the end of the tail isn't held in memory.
+- **References.** Each is rendered twice, unless its first render is declined. A render is *usable* if it lasts to the end of the tail, with no NaN or infinity. A reference is accepted exactly when both renders are usable and agree. If a render is neither usable nor declined, the reference fails as the first such render did, and that's steady exactly when the other has the same symptom. If both are usable but they differ, that's a disagreement, and one that's recorded is never forgotten. That the preset is then reported as unrepeatable is only tested.
+- **Other setups.** Each is rendered just as it was asked for (for cuts, see Pinpointing below), and only once the reference with its own control changes has been accepted. It's only canceled if that reference was neither accepted nor skipped, or if two of the preset's reference renders disagreed. It matches exactly when its first render is within the plan's tolerance, over the whole input and tail. If that render fails, there's a second. The setup then fails as the first did, and that's steady exactly when the second has the same symptom.
+- **Skipping.** A job is only declined if its renderer exited with the code of `--skip-code`, so without that option none is. A setup whose first render is declined is skipped, with no second render. A reference is also skipped if its first render is usable and its second is declined. Any other setup is only skipped if it was declined or its reference was skipped, and in the second case it isn't rendered. A setup whose first render fails is never skipped. That exiting with the code always declines the job, that narrowing goes on past a skip, and counting the skipped setups, are only tested.
+- **Narrowing.** It keeps the symptom, and never gives a more complex setup. The setup that it gives was judged to fail steadily, in just the way that's given with it. An intermittent failure is left as it was found. That it finds a simple setup is only tested.
+- **Pinpointing.** Its steps aren't taken without `--pinpoint`. They drop no failure, change no failure's symptom, and cancel nothing more, so long as the preset is still judged. But if their extra renders show that it's unrepeatable, none of its failures is reported. An intermittent failure is left as it was.
+  - Cuts. A failure's simplest setup is only replaced by one with no reloads that was judged to fail steadily, in the way that's given with it. Unless the symptom alone is enough, the check that the two sound alike has passed. That check itself is only tested. So is that the cut job has the same chunks as the reloads gave, right through the latency.
+  - Same start. What's left after clearing a condition was judged to fail steadily, from the same sample and channel. That the conditions are tried in order, and that all are cleared that can be, are only tested.
+  - The edge. Its two sizes differ by one. With the bug's own changes and reloads, the first is the bug's size or was judged to have its symptom steadily, and the second matched or steadily had another symptom. Which bugs get an edge, that one is found, and withdrawing it if a reference's last render shows the symptom, are only tested.
+  - The reference again. Its last render only passes if it's usable and within the tolerance of the sound that was kept. A preset with no steady bug gets no such render. Which references get one, and counting one that fails or is declined, are only tested.
+- **Grouping.** Each failure of a judged preset is in a bug with that preset, its symptom and its causes. No bug mixes symptoms, and a preset has only one for each symptom and causes. A bug with causes has only steady failures, and a preset's intermittent ones form one bug for each symptom. A bug's simplest setup is that of one of the preset's failures, and none of the bug's failures has a simpler one. Naming the causes, and collecting every setup's result, are only tested.
+- **The exit code.** A run only exits with 0 if every setup in the plan was judged to match, for every preset. One that finishes with a failure, a canceled or skipped setup or an unrepeatable preset exits with 1. One that stops on an error exits with 2, unless a signal ends it. That the plan has every combination, and that an effect with no bugs gets 0, are only tested.
 
 Also only tested:
 - In simulation and against a plain model: that every planned setup is counted, that no simpler or intermittent failure is left out of the report, and that a judged preset's results don't depend on the order in which renders finish.
