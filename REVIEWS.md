@@ -45,3 +45,55 @@ Each was tried, and does as README.md or NOTES.md says, or isn't ruled out by th
 - Odd plans, names and values of `--skip-code`. Inputs that were piped, linked, cut short or taken from an earlier run. An `--out` that's a link, has spaces or isn't a folder, and a full standard output.
 - A plan of 60,200 setups took 37 s and 287 MB. A render of 2.2 GB, with `--jobs 1`, took 74 s and 8.5 GB, and its click was found.
 - With a hard limit of 1,024 open files, `--jobs 64` works, and `--jobs 128` stops with 2 and says why. A soft limit does no harm.
+
+## 2027-01-09, again, at 24ff759
+Two more bugs were found, and the first can pass a render that should fail. The code is as it was at the last review, so that review's bugs still stand.
+
+### Bugs, worst first
+**1. A `latency=` line is often lost if the renderer logs its output through `tee`. A correct effect is then blamed, and a wrong one can pass.**
+- Input: the default plan and signal, and this script as the renderer. `delay` is a small C program that writes 32 silent samples and then its input, prints `latency=32`, and exits at once.
+
+      #!/bin/bash
+      exec > >(tee -a render.log)
+      ./delay "$@"
+
+- Right: `12 matched, 0 failed`, since the script does all that README.md asks. Piped into `cat` by hand, it printed the line 1,000 times out of 1,000. By rule 1 a render is shifted by the delay that it declares. If the line can't be read, the user should at least be told that.
+- Seen: 38 of 40 runs exited with 1, and none gave a warning. Five said `unrepeatable, so not judged`. The other 33 reported Wrong declared latency, `32 samples late`. Most of those bugs were intermittent, but 19 were given a cause, such as `caused by chunk size` with `simplest: chunks of 4096`. With `--jobs 1`, all of 20 runs exited with 1.
+- It also passes a wrong latency. With the plan `{"chunks":[[441]],"reloads":[]}`, this renderer should always fail as 32 samples early. It exited with 0 in 14 of 100 runs.
+
+      #!/bin/bash
+      exec > >(tee -a render.log)
+      cp "$2" "$3"
+      if grep -qF "[441]" "$1"; then echo latency=32; fi
+
+- It depends on timing. `delay` alone passed all of 40 runs, and so did a script with `./delay "$@" | tee -a render.log`. The Python demo in place of `delay` passed all of 10.
+
+**2. Narrowing one ordinary sweep of a control takes minutes, and fills gigabytes of disk.**
+- Input: a fast renderer of a gain, which starts at 1. It has a common fault: it applies each change from the start of the chunk that the change falls in. The plan has one list of changes, for an input of N samples:
+
+      {"changes": [[{"at": at, "control": "gain", "value": round(0.2 + 0.8*at/N, 6)}
+                    for at in range(0, N, STEP)]]}
+
+- Right: a report in seconds. One change is enough to show this fault, and the first row below reports it at once. NOTES.md does say that narrowing has no budget, but in the run that finished, the extra work found no other cause.
+- Seen, on four cores and without `--pinpoint`. Nothing was printed during the wait, and a run that's stopped gives no report.
+
+  | Input, STEP | The rest of the plan | Renders | Time | Disk in `--out` |
+  |-|-|-|-|-|
+  | test signal, 200 | `"chunks":[[64]],"reloads":[]` | 43 | 0.2 s | |
+  | test signal, 200 | that, and `"reference_chunk":256` | 16,827 | 60 s, and 184 s another time | 3 GB |
+  | test signal, 128 | the same as the row above | over 37,000 | stopped after 560 s | 6.7 GB and growing |
+  | a second of stereo noise at 96 kHz, 256 | all defaults | over 115,000 | stopped after 500 s | 28 GB and growing |
+
+- The second row has just four planned setups. It ends with a Click that needs one change, and an Other difference with the same causes, whose "simplest" setup is a line of 93 changes.
+
+### For the owner to decide
+- **Should the time that a renderer spends waiting for its prints to be read count toward its timeout?** One that prints a line for each chunk (420 MB in chunks of 1, on five minutes of input) takes 3 to 4 s when it's piped into `cat`. With two presets and `--timeout 10s`, it was reported as a Hang, once as `caused by chunk size`. It passed with one preset, and with eight presets at the default timeout.
+
+### What was tried, and held
+- 64 WAV inputs: each encoding, plain and extensible, with 1 to 6 channels and with odd-sized extra sections. Each reached the renderer sample for sample.
+- Slips of 1, 8,192 and 8,193 samples in both directions, a latency that follows the chunk size, a line that ends in CRLF, swapped channels, and a difference in the very last sample.
+- Up to 3,000 changes or 240 reloads in one list, with faults that need many of them, such as a queue that overflows at 129. Those were narrowed in under 4 s.
+- 300 changes on three samples kept their order. Plans with a repeated field, a byte order mark, nulls and extreme numbers were read rightly or refused. One oddity was let go: a control's value may be the text `"NaN"`, which reaches the job as text.
+- The renderer's environment, signals and limits, a crash message after a million lines, and `nohup`.
+- Eight runs at once into one `--out`, which each got a folder. Removing that folder, or rebuilding the renderer, in mid-run stopped the run with a message, and blamed nothing on the effect.
+- Five minutes of input with `--pinpoint` took 10 s. The time for 100, 400 and 2,000 failing presets grew about in proportion.
