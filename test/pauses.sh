@@ -38,6 +38,9 @@ for meanwhile in ':' 'seq 100000' 'until [ -e resumed ]; do sleep 0.05; done; sl
   paused "$meanwhile; sleep 60" 'still running after 4s' & cases="$cases $!"
 done
 
+# Nor is a line lost that a helper prints during the pause, after the renderer has exited.
+paused '(sleep 0.2; echo latency=5) &' '5 samples early' & cases="$cases $!"
+
 code=0
 for case in $cases; do wait "$case" || code=1; done
 exit $code
