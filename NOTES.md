@@ -1,6 +1,7 @@
 # Notes
 
 ## Open questions
+- **Should the helpers' second stand still while the command is paused?** It runs on, as the ticket gives them one second at most. What they print in it is kept. But if the pause lasts through that second, and a logger has more than a pipeful left to print, it's ended while it waits to be read, and a `latency=` line in the rest is lost.
 - **Should a run whose only blemish is a skipped setup exit with 0?** It exits with 1. The ticket says that a skip isn't a bug, but doesn't name the exit code, and rule 10 keeps 0 for a run in which every planned setup was compared.
 - **Should a setup be skipped if its first render fails, and its second is declined?** It's an intermittent failure, since rule 7 doesn't let a failure go unreported. If it's a reference, it cancels what needs it.
 - **What should follow if a reference's last render, under `--pinpoint`, is declined?** The reference counts as skipped, and no longer as matched. What was already judged against it stands, so that no failure is hidden (rule 13).
@@ -21,6 +22,7 @@
 13. Pinpointing hides no failure: each planned setup of a judged preset that fails is still listed under its own symptom.
 14. Without `--skip-code`, nothing is skipped.
 15. Only the code that I name makes a skip. Any other code, or any signal, is still a crash.
+16. A delay that's declared within a second of my renderer's exit, by anything that it started, is never lost.
 
 ## Other rules
 - Only the input and its tail are compared. Extra output is ignored, and a render that stops early counts as silent from there.
@@ -47,6 +49,7 @@
 - An unrepeatable preset's line gives no count of skipped setups, as it gives no other count.
 - A render that's stopped, for its time or a file's size, isn't skipped, whatever code it then exits with.
 - A render that changes its input is listed under "Unusable output", unless it also crashes, hangs or is declined. The repeat lines share the run's one `input.wav`, so repeating such a render by hand changes that.
+- A render whose timeout runs out during the wait for its helpers is a hang, however the renderer itself exited.
 - Time in which the command is paused, as by Ctrl-Z, doesn't count toward a render's timeout.
 - A render is stopped once a file in its own folder passes 4 GB, the most that a WAV file holds, and is listed under "Unusable output".
 - A WAV file is refused if its samples are padded, as with 24 bits in four bytes, or if its header gives their length as 0 and more follows.

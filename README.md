@@ -85,6 +85,8 @@ It's started as `PROGRAM JOB.json INPUT.wav OUTPUT.wav`, several at a time. [dem
 3. Print the effect's declared delay in samples, as a line such as `latency=32`. With no such line it's 0.
 4. Feed that many more samples of silence, write all of the output unshifted, at the input's rate and with its channels, and exit with 0. The output has to be a regular file, and not a link.
 
+Once the renderer has exited, whatever it started gets up to one second to finish, such as the logger of a script that begins with `exec > >(tee -a render.log)`. What that prints counts as the renderer's. Anything still running is then ended, and isn't a failure. The wait counts toward `--timeout`, and a renderer that leaves nothing running isn't waited for. The second runs on while the command is paused, so a logger that has more than a pipeful (usually 64 KB) left to print can then be ended before it's done.
+
 To decline a job, such as one with a reload for a preset that can't be saved, exit with a code that you use for nothing else, say 77, and pass `--skip-code 77`. You can do that at any point, since whatever that render printed or wrote is ignored. Its setup is then [skipped](#skipped-setups).
 
 ## What's proved, and what's tested
@@ -111,7 +113,7 @@ What's proved:
 Also only tested:
 - In simulation and against a plain model: that every planned setup is counted, that no simpler or intermittent failure is left out of the report, and that a judged preset's results don't depend on the order in which renders finish.
 - Against a plain model of `--pinpoint`: each failure's simplest setup and causes, each bug's edge, and that every setup that they rest on was really rendered.
-- With real processes: that a crash, a hang, a file that keeps growing, a changed input or a link for an output fails that render alone, that nothing is left running, that a pause isn't taken for a hang, that renders are given your input, and that `--jobs` of them run at once.
+- With real processes: that a crash, a hang, a file that keeps growing, a changed input or a link for an output fails that render alone, that what a renderer's helpers print within their second counts, that nothing is left running, that a pause isn't taken for a hang, that renders are given your input, and that `--jobs` of them run at once.
 - The rules of thumb that name symptoms.
 
 A renderer runs with your rights, and isn't in a sandbox. It's stopped if a file in its own folder passes 4 GB. One that fills the disk in another way, uses up the memory or reaches for other renders' files can still spoil the run.

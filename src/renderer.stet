@@ -197,6 +197,10 @@ fn run(command: Command, timeout: Duration, folder: io.Folder, skip_code: SkipCo
   }
 }
 
+// How long the renderer's helpers get to finish once it has exited. One may be a logger that has
+// yet to pass on its latency.
+const time_for_helpers = 1s
+
 // Returns how the renderer ended, and why if it had to be stopped.
 fn supervise(
   command: Command,
@@ -205,7 +209,7 @@ fn supervise(
   edit scanner: LatencyScanner,
 ) -> (exec.RunResult, Problem?) {
   options = exec.Start {
-    group: :tree(0s),  // Whatever it starts ends with it.
+    group: :tree(time_for_helpers),  // It hasn't ended until all that it started has.
     // It may crash hundreds of times.
     limits: [exec.ResourceLimit { resource: :core, soft: 0, hard: 0 }],
   }
