@@ -1,4 +1,5 @@
-import ./setups { Change }
+import ./audio { Frames }
+import ./setups { Change, Condition }
 
 const click = Problem { symptom: :click, detail: "" }
 
@@ -55,4 +56,64 @@ test "whatever fails, no one reload can be left out of the answer" (failing: u32
   left = answer.reloads.sum()
   expect answer == start or ((failing >> left) & 1) == 1
   for at in answer.reloads { expect ((failing >> (left - at)) & 1) == 0 }
+}
+
+// A failure that needs one in every `spacing` items of a list, or none of them if that's 0.
+data Need { items: Items, spacing: Spacing }
+type Items = Int where 0 <= it <= 150
+type Spacing = Int where 0 <= it <= 40
+
+fn Need.is_met_by(self, left: [Int]) -> Bool {
+  @spacing == 0 or left.count(item => item % @spacing == 0) == @items.ceil_div(@spacing)
+}
+
+data Needs { sizes: Need, reloads: Need, changes: Need }
+
+fn Needs.start(self) -> Setup {
+  sizes = List.filled_by(@sizes.items, at => ChunkSize(1000 + at))
+  Setup {
+    chunks: if sizes.is_empty() { [512] } else { sizes },
+    reloads: List.filled_by(@reloads.items, at => Frames(at)),
+    changes: changes(@changes.items),
+  }
+}
+
+fn Needs.are_met_by(self, setup: Setup) -> Bool {
+  @sizes.is_met_by(setup.chunks.filter(size => size != 512).map(size => size - 1000))
+    and @reloads.is_met_by(setup.reloads.map(at => Int(at)))
+    and @changes.is_met_by(setup.changes.map(change => Int(change.at)))
+}
+
+// The first `most` setups that a search with no limit would try.
+fn Needs.unlimited_tries(self, most: Size) -> List<Setup> {
+  var tried = List<Setup>(), best = @start(), left = best.omissions(512).reversed()
+  while tried.size < most and left.pop() is some(omission) {
+    setup = best.without(omission, 512)
+    tried.push(setup)
+    if @are_met_by(setup) {
+      best = setup
+      left = best.omissions(512).reversed()
+    }
+  }
+
+  tried
+}
+
+test "whatever a failure needs, narrowing soon ends, and names no needless cause" (needs: Needs) {
+  set_time_limit(120s)
+  var tried = List<Setup>()
+  answer = narrowed(needs.start(), setup => {
+    tried.push(setup)
+
+    // With three conditions to leave out, the last tries are at most 3 + 2 + 1.
+    expect tried.size <= 206
+    needs.are_met_by(setup)
+  })
+
+  expect tried.first_items(200) == needs.unlimited_tries(200)
+  expect answer == (tried.last_where(setup => needs.are_met_by(setup)) else needs.start())
+  for condition in Condition.all {
+    rest = answer.without_any(condition, 512) else continue
+    expect not needs.are_met_by(rest)
+  }
 }

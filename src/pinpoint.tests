@@ -45,6 +45,10 @@ ChunkedEffect is Renderer {
       if is_short and bugs.has("overflows") { samples[to - 1] = F32.nan() }
     }
 
+    if bugs.has("jams") and chunks_of(job, 120).count(((from, _)) => from % 2 == 1) >= 50 {
+      return :failed(crash)
+    }
+
     for at in job.reloads {
       if bugs.has("pops") { samples[at] = 0.25 }
       if bugs.has("rounds") { samples[at] += 0.000_001 }
@@ -190,6 +194,14 @@ test "the setups that narrowing went through aren't counted, once cuts replace t
     "Presets",
     "it: 1 matched, 1 failed",
   ]
+}
+
+// It crashes if 50 chunks start at an odd sample, and it's slow to find which reloads that takes.
+test "pinpointing doesn't take up a search that has stopped" {
+  reloads = List.filled_by(100, at => "{at + 1}").join(", ")
+  lines = pinpointed("jams", "\"chunks\": [], \"reloads\": [[{reloads}]]")
+  expect Set.of(Renders.jobs().map(job => json.encode(job))).size <= 210
+  expect lines[1] == "#1 it, caused by chunk size" and lines.last() == "it: 1 matched, 1 failed"
 }
 
 // The render has 150 samples: 100 of input, 20 of tail and 30 of latency.
