@@ -23,6 +23,7 @@
 14. Without `--skip-code`, nothing is skipped.
 15. Only the code that I name makes a skip. Any other code, or any signal, is still a crash.
 16. A delay that's declared within a second of my renderer's exit, by anything that it started, is never lost.
+17. Stopping narrowing early hides no failure that was met, and the report doesn't depend on the order in which renders finish.
 
 ## Other rules
 - Only the input and its tail are compared. Extra output is ignored, and a render that stops early counts as silent from there.
@@ -35,7 +36,9 @@
 - A tail is missing if the render falls silent for good before the reference does, having matched until then or until the input ended.
 - Drift is an error that keeps growing, or a slip in time of up to 8,192 samples. A slip that's the same throughout is a wrong declared latency. An undeclared delay that the reference has too isn't noticed.
 - Narrowing only leaves things out, cuts included, or goes back to the reference's chunk size. It never invents a size or moves an event.
-- Narrowing has no budget, and keeps each reference on disk until its preset ends. With `--pinpoint`, that goes too for the first render of each failing setup that has a reload or a cut.
+- `narrowing stopped early` isn't printed if every omission from the bug's simplest setup was tried after all, as whole conditions or by another failure's search. If cuts replace an unfinished setup's reloads, the line stays.
+- A setup that narrowing went through gets no 200 tries of its own, unless it was planned.
+- Narrowing keeps each reference on disk until its preset ends. With `--pinpoint`, that goes too for the first render of each failing setup that has a reload or a cut.
 - Narrowing follows one symptom, so a bug whose symptom varies with the setup is listed under each.
 - A failure that's met only while narrowing or pinpointing is reported too, and counted as "failed", unless it's steady and the preset already has a steady setup with that symptom that's as simple and needs no other condition. If its reloads turn out to be just cuts, that's asked of the cut setup.
 - An intermittent setup's second symptom isn't printed.

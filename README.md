@@ -31,6 +31,9 @@ It exits with 0 if everything matched, 1 for a failure, a skipped setup or an un
 
 An `--input` with no samples, or only zeros, is refused with 2, before anything is rendered or a run folder is made. So is one with a NaN or an infinity, and the first is named. One sample that isn't zero is enough, but a very quiet input can still hide a difference, which may stay within the tolerance.
 
+## Narrowing
+A steady failure is narrowed by leaving out more and more of its chunk sizes, reloads and changes, so long as it keeps its symptom. That stops after 200 tries for each failure, and a try counts even if its setup was judged before. After that it only tries leaving out each whole condition, so that no needless cause is named. Where that leaves a bug's simplest setup unfinished, the line `narrowing stopped early` follows its `repeat:` line. That setup does show the bug, but a simpler one may too. Another failure that's met on the way is still reported, and gets 200 tries of its own.
+
 ## Intermittent failures
 A setup that fails is rendered a second time, whether it was planned or met while narrowing. If both renders show the same symptom, the failure is steady, and is narrowed to its cause. Otherwise it's intermittent, and is reported as the first render that failed. It isn't narrowed, and narrowing never goes through it. A preset's intermittent failures with one symptom form one bug, headed like `#1 warm, intermittent`. Each counts once as failed, and an intermittent reference cancels what needs it.
 

@@ -8,7 +8,8 @@ import ./setups { ChunkSize, Condition, Setup }
 pub data Group {
   causes: List<Condition>?,
   simplest: Finding,
-  same_start: Setup?,  // that of the simplest failure
+  stopped_early: Bool,  // false if any search finished with the simplest setup
+  same_start: Setup?,   // that of the simplest failure
   members: List<Finding>,
 }
 
@@ -49,7 +50,7 @@ pub fn gather(failures: [Failure], plain_chunk: ChunkSize) -> List<Group> {
 
   var groups = List<Group>()
   for failure in failures {
-    Failure { found, simplest, same_start, .. } = failure
+    Failure { found, simplest, stopped_early, same_start, .. } = failure
     causes = failure.causes(plain_chunk)
     symptom = found.problem.symptom
     if groups.find_where(
@@ -57,7 +58,7 @@ pub fn gather(failures: [Failure], plain_chunk: ChunkSize) -> List<Group> {
     ) is some(at) {
       groups[at].add(failure, plain_chunk)
     } else {
-      groups.push(Group { causes, simplest, same_start, members: [found] })
+      groups.push(Group { causes, simplest, stopped_early, same_start, members: [found] })
     }
   }
 
@@ -68,7 +69,10 @@ fn Group.add(edit self, failure: Failure, plain_chunk: ChunkSize) {
   @members.push(failure.found)
   if failure.simplest.setup.complexity(plain_chunk) < @simplest.setup.complexity(plain_chunk) {
     @simplest = failure.simplest
+    @stopped_early = failure.stopped_early
     @same_start = failure.same_start
+  } else if not failure.stopped_early and failure.simplest.setup == @simplest.setup {
+    @stopped_early = false
   }
 }
 

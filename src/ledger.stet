@@ -21,6 +21,7 @@ pub type Ledger {
   // These two are in the order that they finished.
   failed: List<Finding> = [],
   intermittent: List<Setup> = [],
+  followed: Set<Text> = Set(),  // the failures that narrowing has started from or gone through
   first_disagreement: Disagreement? = none,
   longest: Size = 0,  // the most frames that a render has had, with its latency
 }
@@ -33,6 +34,7 @@ pub shared port Known = Ledger {
   record,
   outcome,
   findings,
+  note_followed,
   intermittent_setups,
   disagreement,
   note_length,
@@ -64,7 +66,15 @@ fn Ledger.record(edit self, setup: Setup, outcome: Outcome) {
 
 fn Ledger.outcome(self, key: Str) -> Outcome? { @outcomes.get(key) }
 
-pub fn Ledger.findings(self) -> List<Finding> { @failed }
+// The steady failures that no search has followed. To narrow one that has been would only repeat
+// that search, or take it past its limit.
+pub fn Ledger.findings(self) -> List<Finding> {
+  @failed.filter(finding => not @followed.has(finding.setup.key()))
+}
+
+fn Ledger.note_followed(edit self, path: [Setup]) {
+  for setup in path { @followed.add(setup.key()) }
+}
 
 pub fn Ledger.intermittent_setups(self) -> List<Setup> { @intermittent }
 

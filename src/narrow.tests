@@ -11,12 +11,12 @@ fn busy() -> Setup {
   Setup { chunks: [7, 1, 300], changes: changes(3), reloads: [10, 20] }
 }
 
+fn searched(setup: Setup, clicks: fn(Setup) -> Bool) -> Narrowed {
+  search(Finding { setup, problem: click }, 512, tried => if clicks(tried) { click } else { none })
+}
+
 fn narrowed(setup: Setup, clicks: fn(Setup) -> Bool) -> Setup {
-  simplest(Finding { setup, problem: click }, 512, tried => if clicks(tried) {
-    click
-  } else {
-    none
-  }).setup
+  searched(setup, clicks).simplest.setup
 }
 
 test "only the conditions that matter are left" {
@@ -37,7 +37,7 @@ test "conditions that only fail together are kept together" {
 
 test "another symptom isn't followed" {
   found = Finding { setup: busy(), problem: click }
-  expect simplest(found, 512, _ => Problem { symptom: :crash, detail: "" }) == found
+  expect search(found, 512, _ => Problem { symptom: :crash, detail: "" }).simplest == found
 }
 
 test "one change is found among a thousand by halving" {
@@ -56,6 +56,19 @@ test "whatever fails, no one reload can be left out of the answer" (failing: u32
   left = answer.reloads.sum()
   expect answer == start or ((failing >> left) & 1) == 1
   for at in answer.reloads { expect ((failing >> (left - at)) & 1) == 0 }
+}
+
+// There are 200 omissions from 97 reloads, and 201 from 98. A lone change is a whole condition.
+test "a search only stops early if its 200 tries leave an omission untried" {
+  (reloads, count, stopped_early) =
+    each((97, 0, false), (98, 0, true), (97, 1, false), (97, 2, true))
+  start = Setup {
+    chunks: [512],
+    reloads: List.filled_by(reloads, at => Frames(at)),
+    changes: changes(count),
+  }
+
+  expect searched(start, _ => false).stopped_early == stopped_early
 }
 
 // A failure that needs one in every `spacing` items of a list, or none of them if that's 0.
@@ -102,7 +115,7 @@ fn Needs.unlimited_tries(self, most: Size) -> List<Setup> {
 test "whatever a failure needs, narrowing soon ends, and names no needless cause" (needs: Needs) {
   set_time_limit(120s)
   var tried = List<Setup>()
-  answer = narrowed(needs.start(), setup => {
+  ended = searched(needs.start(), setup => {
     tried.push(setup)
 
     // With three conditions to leave out, the last tries are at most 3 + 2 + 1.
@@ -110,8 +123,14 @@ test "whatever a failure needs, narrowing soon ends, and names no needless cause
     needs.are_met_by(setup)
   })
 
+  answer = ended.simplest.setup
   expect tried.first_items(200) == needs.unlimited_tries(200)
-  expect answer == (tried.last_where(setup => needs.are_met_by(setup)) else needs.start())
+  expect ended.path == [needs.start()] + tried.filter(setup => needs.are_met_by(setup))
+  expect ended.path.last() == answer
+
+  // It has finished exactly if its last tries were all that could be left out of the answer.
+  simpler = answer.omissions(512).map(omission => answer.without(omission, 512))
+  expect ended.stopped_early == (tried.last_items(simpler.size) != simpler)
   for condition in Condition.all {
     rest = answer.without_any(condition, 512) else continue
     expect not needs.are_met_by(rest)

@@ -118,7 +118,8 @@ fn pinpointed(preset: Str, fields: Str) -> List<Text> {
   findings = Report(session.run(plan_of(preset, fields), 3, ".", pinpoints: true), 8)
   findings.text(findings.bugs.map(_ => ""))
     .lines()
-    .filter(line => not line.is_empty() and not line.starts_with("      "))
+    .filter(line => not line.is_empty())
+    .filter(line => not line.starts_with("      ") or line.contains("narrowing"))
     .map(line => line.trim().replace(preset, "it"))
 }
 
@@ -200,6 +201,7 @@ test "the setups that narrowing went through aren't counted, once cuts replace t
 test "pinpointing doesn't take up a search that has stopped" {
   reloads = List.filled_by(100, at => "{at + 1}").join(", ")
   lines = pinpointed("jams", "\"chunks\": [], \"reloads\": [[{reloads}]]")
+  expect lines[2].contains("cut at") and lines[3] == "narrowing stopped early"
   expect Set.of(Renders.jobs().map(job => json.encode(job))).size <= 210
   expect lines[1] == "#1 it, caused by chunk size" and lines.last() == "it: 1 matched, 1 failed"
 }

@@ -82,7 +82,7 @@ pub fn Report.text(self, commands: [Text]) -> Text {
 }
 
 fn Bug.lines(self, number: Int, command: Str) -> List<Text> {
-  Group { causes, simplest, same_start, members } = @group
+  Group { causes, simplest, stopped_early, same_start, members } = @group
   cause: Text = match causes {
     none => "intermittent"
     some([]) => "even in plain playback"
@@ -95,6 +95,7 @@ fn Bug.lines(self, number: Int, command: Str) -> List<Text> {
     "      {describe_problem(simplest.problem)}",
     "      repeat: {command}",
   ]
+  if stopped_early { lines.push("      narrowing stopped early") }
   if same_start is some(left) { lines.push("    same start: {left.describe()}") }
   if @edge is some(edge) { lines.push("    edge: {describe_edge(edge)}") }
   for member in members {

@@ -136,6 +136,33 @@ test "bugs are grouped by the causes that remain, and give their simplest failur
     """
 }
 
+test "a bug says that narrowing stopped early, ahead of what pinpointing found" {
+  found = click(Setup { chunks: [3], reloads: [30, 40] }, 3)
+  failure = Failure {
+    found,
+    simplest: found,
+    stopped_early: true,
+    same_start: Setup { chunks: [3] },
+  }
+
+  lines =
+    Report([result_of("warm", :judged(Tally { failures: [failure] }))], 8).text(["one"]).lines()
+  expect lines[4..7]
+    == ["      repeat: one", "      narrowing stopped early", "    same start: chunks of 3"]
+}
+
+test "it only says so if no search finished with its simplest setup" {
+  (sizes, is_said): (List<ChunkSize>, Bool) = each(([3], false), ([5, 3], false), ([5, 3, 2], true))
+  (stopped, finished) = (click(Setup { chunks: [5, 3] }, 3), click(Setup { chunks: sizes }, 3))
+  failures: List<Failure> = [
+    Failure { found: stopped, simplest: stopped, stopped_early: true },
+    Failure { found: finished, simplest: finished },
+  ]
+  tally = Tally { failures: each(failures, failures.reversed()) }
+  expect Report([result_of("warm", :judged(tally))], 8).text(["one"]).contains("stopped early")
+    == is_said
+}
+
 test "a bug's simplest setup has no cut, if one that's as simple has none" {
   cut = click(Setup { chunks: [8], cuts: [30], end: 120 }, 29)
   uneven = click(Setup { chunks: [3] }, 3)

@@ -29,6 +29,7 @@ pub data Failure {
   found: Finding,
   simplest: Finding,
   is_intermittent: Bool = false,
+  stopped_early: Bool = false,
   same_start: Setup? = none,  // what was left, if pinpointing cleared one of simplest's conditions
 } where found.problem.symptom == simplest.problem.symptom
 
@@ -149,9 +150,7 @@ fn follow_up(referee: Judge, edit tally: Tally, end: Size) {
   claim keeps_failures(old tally, tally)
 
   plain_chunk = referee.plan.plain_chunk
-  var followed = Set.of(tally.failures.map(failure => failure.found.setup.key()))
-  while tally.unexplained(findings_except(followed), plain_chunk) is some(setup) {
-    followed.add(setup.key())
+  while tally.unexplained(Known.findings(), plain_chunk) is some(setup) {
     :failed(narrowed) = check_setup(referee, setup) else panic("a finding is a setup that failed")
     failure = pinpoint.refine(referee, narrowed, end)
 
@@ -180,10 +179,6 @@ fn count_lapses(referee: Judge, edit tally: Tally, planned: Set<Text>) {
       if edge.is_refuted_by(lapse, bug.simplest) { edge = :not_found }
     }
   }
-}
-
-fn findings_except(keys: Set<Text>) -> List<Finding> {
-  Known.findings().filter(finding => not keys.has(finding.setup.key()))
 }
 
 fn Tally.add(edit self, checked: Checked) {
@@ -245,11 +240,12 @@ fn check_setup(referee: Judge, setup: Setup) -> Checked {
 }
 
 fn isolate(referee: Judge, found: Finding) -> Failure {
-  simplest = narrow.simplest(found, referee.plan.plain_chunk, setup => {
+  narrowed = narrow.search(found, referee.plan.plain_chunk, setup => {
     if referee.outcome(setup) is :failed(problem) { problem } else { none }
   })
 
-  Failure { found, simplest }
+  Known.note_followed(narrowed.path)
+  Failure { found, simplest: narrowed.simplest, stopped_early: narrowed.stopped_early }
 }
 
 // The preset was judged, and none of its setups failed, was canceled or was skipped.

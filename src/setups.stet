@@ -112,6 +112,10 @@ pub fn Setup.without(self, omission: Omission, plain_chunk: ChunkSize) -> Setup 
 
 fn Omission.apply<T: Copy>(self, items: [T]) -> List<T> { items[..@from] + items[@to..] }
 
+pub fn Setup.loses_condition_by(self, omission: Omission, plain_chunk: ChunkSize) -> Bool {
+  omission.to - omission.from == @weight(omission.condition, plain_chunk)
+}
+
 // Leaves out the whole of a condition. Returns none if the setup doesn't have it.
 pub fn Setup.without_any(self, condition: Condition, plain_chunk: ChunkSize) -> Setup? {
   size = @weight(condition, plain_chunk)
