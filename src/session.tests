@@ -335,3 +335,49 @@ test "whichever renders fail, the verdicts are those of a plain model" (
   for checked in results { effect.check(plan, checked.preset, checked.verdict) }
   expect Renders.most_at_once() <= limit
 }
+
+// It clicks if a chunk of 8 is cut short, by a reload or not. If it's fragile, two are a crash.
+data CutEffect { is_fragile: Bool }
+
+CutEffect is Renderer {
+  fn render(self, job: Job) -> Renderer.render {
+    _ = Renders.start(job)
+    Renders.end()
+    short_chunks = job.reloads.size + job.chunks.count(size => size < 8)
+    if short_chunks > 1 and @is_fragile { return :failed(Problem { symptom: :crash, detail: "" }) }
+    var samples = List.filled(120, F32(0.5))
+    if short_chunks > 0 { samples[110] = 1.0 }
+    :rendered(Render { audio: Audio { rate: 1000, channels: 1, samples }, latency: 0 })
+  }
+}
+
+type Lists = Int where 1 <= it <= 7
+
+test "however many failures there are, the work between renders keeps in step with the renders" (
+  change_lists: Lists,
+  reload_lists: Lists,
+  is_fragile: Bool,
+  pinpoints: Bool,
+) with Known = Ledger.new(), Slots = semaphore.Semaphore.new(1) {
+  set_time_limit(120s)
+  var plan = Plan { ..plan_for(["a"]), setups: [] }
+  for at in 0..change_lists {
+    changes: List<Change> = [Change { at, control: "gain", value: 1.0 }]
+    for first in 1..=reload_lists {
+      plan.setups.push(Setup { chunks: [8], changes, reloads: [first, first + 20] })
+    }
+  }
+
+  referee = Judge { plan, preset: plan.presets[0], shelf: "work", pinpoints }
+  _ = with Renderer = CutEffect { is_fragile } { check_preset(referee) }
+
+  // Each failure is looked at once for narrowing, and once more for pinpointing.
+  jobs = Renders.jobs()
+  failures =
+    Set.of(jobs.filter(job => not is_plain(job.chunks, job.reloads)).map(job => json.encode(job)))
+  expect Known.findings.calls.sum(call => call.result?.size else 0) <= 2 * failures.size
+
+  // A render needs its reference's sound at most, and a cut's is compared once with its reload's.
+  cuts = jobs.count(job => job.chunks.size > 1)
+  expect Fs.read.calls.size <= jobs.size + cuts
+}
