@@ -232,11 +232,17 @@ fn Judge.find_problem(self, setup: Setup, against: Setup, keeps_sound: Bool = fa
   :failed(problem)
 }
 
-// Whether two trials whose sound was kept agree within the tolerance.
+// Whether two trials whose sound was kept agree within the tolerance. Many failures narrow to one
+// setup, so the answer is remembered.
 pub fn Judge.sound_alike(self, one: Setup, other: Setup) -> Bool {
+  pair = (one.key(), other.key())
   semaphore.with_permit(Slots, () => {
+    if Known.likeness(pair) is some(is_alike) { return is_alike }
     first = @load(one)
-    compare.first_mismatch(first, @load(other, first.audio.channels), @plan.standard) is none
+    second = @load(other, first.audio.channels)
+    is_alike = compare.first_mismatch(first, second, @plan.standard) is none
+    Known.note_likeness(pair, is_alike)
+    is_alike
   })
 }
 

@@ -22,6 +22,7 @@ pub type Ledger {
   failed: List<Finding> = [],
   intermittent: List<Setup> = [],
   followed: Set<Text> = Set(),  // the failures that narrowing has started from or gone through
+  alike: Map<(Text, Text), Bool> = Map(),  // whether two trials sound alike, by their keys
   first_disagreement: Disagreement? = none,
   longest: Size = 0,  // the most frames that a render has had, with its latency
 }
@@ -35,6 +36,9 @@ pub shared port Known = Ledger {
   outcome,
   findings,
   note_followed,
+  was_followed,
+  note_likeness,
+  likeness,
   intermittent_setups,
   disagreement,
   note_length,
@@ -66,15 +70,18 @@ fn Ledger.record(edit self, setup: Setup, outcome: Outcome) {
 
 fn Ledger.outcome(self, key: Str) -> Outcome? { @outcomes.get(key) }
 
-// The steady failures that no search has followed. To narrow one that has been would only repeat
-// that search, or take it past its limit.
-pub fn Ledger.findings(self) -> List<Finding> {
-  @failed.filter(finding => not @followed.has(finding.setup.key()))
-}
+// The steady failures, apart from the first `from`.
+pub fn Ledger.findings(self, from: Size) -> List<Finding> { copy @failed[from..] }
 
 fn Ledger.note_followed(edit self, path: [Setup]) {
   for setup in path { @followed.add(setup.key()) }
 }
+
+fn Ledger.was_followed(self, key: Str) -> Bool { @followed.has(key) }
+
+fn Ledger.note_likeness(edit self, pair: (Text, Text), is_alike: Bool) { @alike[pair] = is_alike }
+
+fn Ledger.likeness(self, pair: (Text, Text)) -> Bool? { @alike.get(pair) }
 
 pub fn Ledger.intermittent_setups(self) -> List<Setup> { @intermittent }
 

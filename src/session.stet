@@ -3,6 +3,7 @@
 import file_changes
 import semaphore
 import tasks
+import ./backlog { Backlog }
 import ./groups
 import ./judge { Judge, Slots }
 import ./ledger { Disagreement, Known, Ledger, Outcome }
@@ -116,9 +117,11 @@ fn check_plan(referee: Judge) -> Tally {
     tally.add(checked)
   }
 
-  // While following one symptom, a search may meet another that's new, or has a simpler setup.
-  while tally.unexplained(Known.findings(), referee.plan.plain_chunk) is some(setup) {
-    tally.add(check_setup(referee, setup))
+  var backlog = Backlog(tally.failures, referee.plan.plain_chunk)
+  while backlog.next() is some(setup) {
+    failure = narrow_finding(referee, setup)
+    backlog.note_reported(failure.simplest)
+    tally.failures.push(failure)
   }
 
   tally
@@ -149,14 +152,20 @@ fn pinpoint_failures(referee: Judge, edit tally: Tally) {
 fn follow_up(referee: Judge, edit tally: Tally, end: Size) {
   claim keeps_failures(old tally, tally)
 
-  plain_chunk = referee.plan.plain_chunk
-  while tally.unexplained(Known.findings(), plain_chunk) is some(setup) {
-    :failed(narrowed) = check_setup(referee, setup) else panic("a finding is a setup that failed")
-    failure = pinpoint.refine(referee, narrowed, end)
+  var backlog = Backlog(tally.failures, referee.plan.plain_chunk)
+  while backlog.next() is some(setup) {
+    failure = pinpoint.refine(referee, narrow_finding(referee, setup), end)
 
     // A setup with cuts doesn't explain one with reloads, until those turn out to be cuts too.
-    if not tally.explains(failure.simplest, plain_chunk) { tally.failures.push(failure) }
+    if backlog.explains(failure.simplest) { continue }
+    backlog.note_reported(failure.simplest)
+    tally.failures.push(failure)
   }
+}
+
+fn narrow_finding(referee: Judge, setup: Setup) -> Failure {
+  :failed(failure) = check_setup(referee, setup) else panic("a finding is a setup that failed")
+  failure
 }
 
 // Rechecks the references. One that fails this late is intermittent, and one that's declined is
@@ -188,21 +197,6 @@ fn Tally.add(edit self, checked: Checked) {
     :canceled(setup) => @canceled.push(setup)
     :failed(failure) => @failures.push(failure)
   }
-}
-
-// Returns the simplest setup that failed in a way that no steady failure so far accounts for. The
-// choice doesn't depend on the order of `findings`.
-fn Tally.unexplained(self, findings: [Finding], plain_chunk: ChunkSize) -> Setup? {
-  left = findings.filter(finding => not @explains(finding, plain_chunk))
-  left.min_by(finding => (finding.setup.complexity(plain_chunk), finding.setup.key()))?.setup
-}
-
-fn Tally.explains(self, finding: Finding, plain_chunk: ChunkSize) -> Bool {
-  @failures.any(failure => {
-    not failure.is_intermittent
-      and failure.simplest.problem.symptom == finding.problem.symptom
-      and failure.simplest.setup.is_as_plain_as(finding.setup, plain_chunk)
-  })
 }
 
 fn check_setup(referee: Judge, setup: Setup) -> Checked {
