@@ -129,6 +129,27 @@ test "whatever the sound, one wrong sample is a click, though a slip would hide 
   expect diagnose(mono(sound), mono(trial), standard)?.gist() == (:click, frame)
 }
 
+// Diagnoses a second of `sound` at 48 kHz, with a second of tail, if the given frames are zeroed.
+fn problem_with_gap(sound: fn(Int) -> F32, from: Int, to: Int) -> Problem {
+  audio = Audio { rate: 48_000, channels: 1, samples: List.filled_by(48_000, sound) }
+  reference = Render { audio: audio.padded_to(96_000), latency: 0 }
+  var trial = copy reference
+  for frame in from..to { trial.audio.samples[frame] = 0.0 }
+  diagnose(reference, trial, Standard { ..standard, frames: 96_000, tail_start: 48_000 })
+    else panic("the gap wasn't noticed")
+}
+
+// At 48 kHz it's 1 kHz, and every 24th sample is zero.
+fn round_tone(frame: Int) -> F32 { F32(0.5 * (tau * F64(frame % 48) / 48.0).sin()) }
+
+test "one zeroed sample of a tone or a constant is a click, with no slip" {
+  on_tone = problem_with_gap(round_tone, 479, 480)
+  expect on_tone.gist() == (:click, 479) and on_tone.detail == "off by up to -23.7 dBFS"
+  frame = each(5000, 47_000)
+  on_constant = problem_with_gap(_ => 0.5, frame, frame + 1)
+  expect on_constant.gist() == (:click, frame) and on_constant.detail == "off by up to -6.0 dBFS"
+}
+
 test "NaN, silence and a change of level each have their own heading" {
   expect problem_with((frame, sample) => if frame < 9 { sample } else { F32.nan() }).gist()
     == (:invalid_samples, 9)
