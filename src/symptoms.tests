@@ -1,6 +1,6 @@
 import math { tau }
 import random
-import ./audio { Audio }
+import ./audio { Audio, Frames }
 
 const standard = Standard { frames: 6000, tail_start: 4000, tolerance: 0.00001 }
 
@@ -148,6 +148,115 @@ test "one zeroed sample of a tone or a constant is a click, with no slip" {
   frame = each(5000, 47_000)
   on_constant = problem_with_gap(_ => 0.5, frame, frame + 1)
   expect on_constant.gist() == (:click, frame) and on_constant.detail == "off by up to -6.0 dBFS"
+}
+
+// Sounds in which one stretch is much like another. Each lasts for 4,000 frames.
+type Repeating = constant | tone | click_track | swelling_clicks
+
+fn Repeating.at(self, frame: Int) -> F32 {
+  match self {
+    _ if not (0 <= frame < 4000) => 0.0
+    :constant => 0.5
+    :tone => round_tone(frame)
+    :click_track => if frame % 400 == 100 { 0.5 } else { 0.0 }
+    :swelling_clicks => if frame % 400 == 100 { F32(frame) / 8000.0 } else { 0.0 }
+  }
+}
+
+// Diagnoses a trial whose sample at each frame is given by `played`.
+fn Repeating.problem(self, has_tail: Bool, played: fn(Int) -> F32) -> Problem? {
+  frames: Frames = if has_tail { 6000 } else { 4000 }
+  reference = mono(List.filled_by(frames, frame => @at(frame)))
+  diagnose(reference, mono(List.filled_by(frames, played)), Standard { ..standard, frames })
+}
+
+type Frame = Int where 0 <= it < 6000
+
+test "whatever the sound, one wrong sample is never a slip" (
+  sound: Repeating,
+  has_tail: Bool,
+  at: Frame,
+) {
+  set_time_limit(120s)
+  level = each(F32(0.0), 0.01, 0.5)
+  problem =
+    sound.problem(has_tail, frame => if frame == at { level } else { sound.at(frame) }) else return
+  is_last_sound = level == 0.0 and at == if sound is :constant | :tone { 3999 } else { 3700 }
+  expect problem.gist() == (if is_last_sound { :missing_tail } else { :click }, at)
+}
+
+// A gap that takes in the first or last of a sound may be all that a real slip would show.
+type Inside = Int where 100 < it < 3000
+type GapFrames = Int where 1 <= it <= 600
+
+test "whatever the sound, a gap in it is never a slip" (
+  sound: Repeating,
+  has_tail: Bool,
+  from: Inside,
+  frames: GapFrames,
+) {
+  set_time_limit(120s)
+  problem = sound.problem(has_tail, frame => if from <= frame < from + frames {
+    0.0
+  } else {
+    sound.at(frame)
+  }) else return
+
+  expect problem.symptom is :click | :other
+}
+
+test "whatever the sound, a glitch at the edge of every chunk is a click" {
+  (sound, has_tail) = (each(Repeating.all), each(true, false))
+  (chunk, level) = (each(441, 480), each(F32(0.0), 0.01, 0.5))
+  problem = sound.problem(has_tail, frame => if frame % chunk == chunk - 1 {
+    level
+  } else {
+    sound.at(frame)
+  }) else return
+
+  expect problem.symptom is :click
+}
+
+test "a real delay keeps its name and size, on a sound that repeats too" {
+  (sound, has_tail, slip) = (each(Repeating.all), each(true, false), each(2, 48, 150))
+  problem = sound.problem(has_tail, frame => sound.at(frame - slip)) else panic("it wasn't noticed")
+  expect problem.symptom is :wrong_latency
+  expect problem.detail == "{slip} samples late"
+}
+
+// The slip of 20 at frame 2110 plays the click at 2100 twice.
+test "so does a slip that starts partway through, or that doesn't last" {
+  sound = each(Repeating.tone, :click_track, :swelling_clicks)
+  (from, to) = each((700, 6000), (2110, 6000), (2000, 2400))
+  (slip, detail) = each((1, "1 sample late"), (-1, "1 sample early"), (20, "20 samples late"))
+  problem = sound.problem(
+    true,
+    frame => sound.at(if from <= frame < to { frame - slip } else { frame }),
+  ) else panic("it wasn't noticed")
+  expect problem.symptom is :drift and problem.detail.starts_with(detail)
+}
+
+test "so does one that keeps growing" {
+  sound = Repeating.swelling_clicks
+  problem =
+    sound.problem(true, frame => sound.at(frame - frame / 400)) else panic("it wasn't noticed")
+  expect problem.gist() == (:drift, 500) and problem.detail == "9 samples late by sample 3709"
+}
+
+test "so does a pause, even one that leaves a tone in phase" {
+  sound = each(Repeating.constant, :tone)
+  (at, pause) = each((2000, 2), (2000, 48), (3980, 96))
+  problem = sound.problem(true, frame => {
+    if frame < at {
+      sound.at(frame)
+    } else if frame < at + pause {
+      0.0
+    } else {
+      sound.at(frame - pause)
+    }
+  }) else panic("it wasn't noticed")
+
+  expect problem.symptom is :drift and problem.detail.starts_with("{pause} samples late")
 }
 
 test "NaN, silence and a change of level each have their own heading" {
