@@ -35,6 +35,8 @@
 - A click is a difference that never lasts over 5 ms, and adds up to at most a quarter of the input's length.
 - A tail is missing if the render falls silent for good before the reference does, having matched until then or until the input ended.
 - Drift is an error that keeps growing, or a slip in time of up to 8,192 samples. A slip that's the same throughout is a wrong declared latency. An undeclared delay that the reference has too isn't noticed.
+- One wrong sample is never a slip, even where a slip would give the same render, as when a constant with no tail is one sample late. Nor are gaps of silence, unless they're just what an undeclared delay would give.
+- A difference that's short enough for a click is only a slip if the sound has left its old place, or the slip also fits on the way from there or afterwards.
 - Narrowing only leaves things out, cuts included, or goes back to the reference's chunk size. It never invents a size or moves an event.
 - `narrowing stopped early` isn't printed if every omission from the bug's simplest setup was tried after all, as whole conditions or by another failure's search. If cuts replace an unfinished setup's reloads, the line stays.
 - A setup that narrowing went through gets no 200 tries of its own, unless it was planned.

@@ -80,22 +80,64 @@ fn Pair.classify(self) -> (Symptom, Text) {
     return (:missing_tail, "silent from sample {survey.trial_end}")
   }
 
+  is_brief = survey.longest_run * 1000 <= longest_click_ms * @reference.audio.rate
+  is_sparse = survey.count * 4 <= @standard.tail_start
+  is_like_click = is_brief and is_sparse
+  if @slip(survey, is_like_click) is some(named) { return named }
+
+  peak = "off by up to {(20.0 * survey.peak.log10()).to_fixed(1)} dBFS"
+  if is_like_click { return (:click, peak) }
+  (if @error_keeps_growing() { :drift } else { :other }, peak)
+}
+
+// Names the slip in time that explains the difference, if there is one.
+fn Pair.slip(self, survey: Survey, is_like_click: Bool) -> (Symptom, Text)? {
+  if survey.count == 1 { return none }
+
   // The probe measures a slip most exactly, but a tone or an end of the render can mislead it.
-  probed = @slip_at(survey.loudest)
+  probed = @probed_slip(survey, is_like_click)
   if probed is some(slip) and @misfit(slip, near: @first) is none {
     return (:wrong_latency, describe_slip(slip))
   }
 
   if @constant_slip(survey) is some(slip) { return (:wrong_latency, describe_slip(slip)) }
-  if probed is some(slip) {
-    return (:drift, "{describe_slip(slip)} by sample {survey.loudest}")
+  (:drift, "{describe_slip(try probed)} by sample {survey.loudest}")
+}
+
+// Returns the slip at the loudest difference, unless it only fits by chance. In a sound that
+// repeats, a click or a gap looks just like the place where the sound starts or stops.
+fn Pair.probed_slip(self, survey: Survey, is_like_click: Bool) -> Int? {
+  slip = try @slip_at(survey.loudest)
+  is_real = if not survey.is_heard {
+    // Silence can't be seen to move, so gaps alone only show a delay that lasts throughout.
+    0 < slip <= (survey.trial_start else 0) and @misfit(slip, near: @first) is none
+  } else {
+    not is_like_click or @has_moved(survey.loudest, slip)
   }
 
-  peak = "off by up to {(20.0 * survey.peak.log10()).to_fixed(1)} dBFS"
-  is_brief = survey.longest_run * 1000 <= longest_click_ms * @reference.audio.rate
-  is_sparse = survey.count * 4 <= @standard.tail_start
-  if is_brief and is_sparse { return (:click, peak) }
-  (if @error_keeps_growing() { :drift } else { :other }, peak)
+  if is_real { slip } else { none }
+}
+
+// Whether the sound at `frame` really came from `slip` frames before. If so, it's gone from there,
+// or the slip also fits between those two places, or it still fits after the probe's stretch.
+fn Pair.has_moved(self, frame: Int, slip: Int) -> Bool {
+  source = frame - slip
+  @differs(source, 0)
+    or @mends(slip, from: min(source, frame), through: max(source, frame))
+    or @mends(slip, from: frame + probe_frames, through: frame + probe_frames)
+}
+
+// Whether the slip leaves fewer frames that differ, in some stretch that starts at `from` and goes
+// at least as far as `through`.
+fn Pair.mends(self, slip: Int, from: Int, through: Int) -> Bool {
+  var mended = 0
+  for frame in from..@standard.frames {
+    if @differs(frame, 0) { mended += 1 }
+    if @differs(frame, slip) { mended -= 1 }
+    if frame >= through and mended > 0 { return true }
+  }
+
+  false
 }
 
 fn describe_slip(slip: Int) -> Text {
@@ -112,8 +154,9 @@ data Survey {
   count: Int = 0,
   longest_run: Int = 0,
   last: Int,
-  loudest: Int,     // the one at which the trial is loudest
-  peak: F64 = 0.0,  // the largest difference
+  loudest: Int,            // the one at which the trial is loudest
+  is_heard: Bool = false,  // whether the trial has sound at any of them
+  peak: F64 = 0.0,         // the largest difference
 }
 
 fn Pair.survey(self) -> Survey {
@@ -144,6 +187,7 @@ fn Pair.survey(self) -> Survey {
     survey.last = frame
     survey.longest_run = max(survey.longest_run, run)
     survey.peak = max(survey.peak, error)
+    if not @standard.allows(level) { survey.is_heard = true }
     if level > loudest_level {
       loudest_level = level
       survey.loudest = frame
@@ -207,9 +251,7 @@ fn Pair.misfit(self, slip: Int, near: Int) -> Int? {
   for distance in 0..@standard.frames {
     for frame in [near + distance, near - distance] {
       if not (max(slip, 0) <= frame < @standard.frames + min(slip, 0)) { continue }
-      for channel in 0..@reference.audio.channels {
-        if not @standard.allows(@error(frame, channel, slip)) { return frame }
-      }
+      if @differs(frame, slip) { return frame }
     }
   }
 
@@ -228,6 +270,14 @@ fn Pair.error_keeps_growing(self) -> Bool {
   })
 
   shares[0] < shares[1] < shares[2] < shares[3] and shares[3] > 4.0 * shares[0]
+}
+
+fn Pair.differs(self, frame: Int, slip: Int) -> Bool {
+  for channel in 0..@reference.audio.channels {
+    if not @standard.allows(@error(frame, channel, slip)) { return true }
+  }
+
+  false
 }
 
 fn Pair.error(self, frame: Int, channel: Int, slip: Int) -> F64 {
