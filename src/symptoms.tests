@@ -150,6 +150,11 @@ test "one zeroed sample of a tone or a constant is a click, with no slip" {
   expect on_constant.gist() == (:click, frame) and on_constant.detail == "off by up to -6.0 dBFS"
 }
 
+test "a dropout of over 5 ms isn't a click, though a tone passes through zero in it" {
+  (to, symptom) = each((10_240, Symptom.click), (10_241, Symptom.other), (21_000, Symptom.other))
+  expect problem_with_gap(round_tone, 10_000, to).gist() == (symptom, 10_000)
+}
+
 // Sounds in which one stretch is much like another. Each lasts for 4,000 frames.
 type Repeating = constant | tone | click_track | swelling_clicks
 
