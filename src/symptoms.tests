@@ -155,6 +155,27 @@ test "a dropout of over 5 ms isn't a click, though a tone passes through zero in
   expect problem_with_gap(round_tone, 10_000, to).gist() == (symptom, 10_000)
 }
 
+// Some samples that differ, and then some that match.
+data Stretch { differing: Differing, matching: Matching }
+type Differing = Int where 1 <= it <= 30
+type Matching = Int where 1 <= it <= 3
+type Stretches = List<Stretch> where 1 <= it.size <= 12
+
+test "a difference lasts until two samples in a row match, and a click's lasts 5 ms at most" (
+  stretches: Stretches,
+) {
+  set_time_limit(120s)
+  picture = stretches.map(part => "x".repeat(part.differing) + " ".repeat(part.matching)).join("")
+  problem = problem_with((frame, sample) => if picture.get(frame - 900) == 'x' {
+    sample + 0.5
+  } else {
+    sample
+  })
+
+  is_brief = picture.split_text("  ").all(difference => difference.trim().size <= 40)
+  expect problem.gist() == (if is_brief { :click } else { :other }, 900)
+}
+
 // Sounds in which one stretch is much like another. Each lasts for 4,000 frames.
 type Repeating = constant | tone | click_track | swelling_clicks
 
