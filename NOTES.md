@@ -24,6 +24,7 @@
 15. Only the code that I name makes a skip. Any other code, or any signal, is still a crash.
 16. A delay that's declared within a second of my renderer's exit, by anything that it started, is never lost.
 17. Stopping narrowing early hides no failure that was met, and the report doesn't depend on the order in which renders finish.
+18. Naming a symptom never changes whether a render passes, or its first sample.
 
 ## Other rules
 - Only the input and its tail are compared. Extra output is ignored, and a render that stops early counts as silent from there.
@@ -32,7 +33,7 @@
 - References that disagree during narrowing also make the preset unrepeatable. No more of its setups are then started.
 - An unrepeatable preset's crashes aren't reported either.
 - If several of a preset's references disagree, the report names the first to finish.
-- A click is a difference that never lasts over 5 ms, and adds up to at most a quarter of the input's length.
+- A click's differing samples add up to at most a quarter of the input's length. A matching sample inside it counts toward its 5 ms, but not toward that.
 - A tail is missing if the render falls silent for good before the reference does, having matched until then or until the input ended.
 - Drift is an error that keeps growing, or a slip in time of up to 8,192 samples. A slip that's the same throughout is a wrong declared latency. An undeclared delay that the reference has too isn't noticed.
 - One wrong sample is never a slip, even where a slip would give the same render, as when a constant with no tail is one sample late. Nor are gaps of silence, unless they're just what an undeclared delay would give.

@@ -16,6 +16,8 @@ The demo needs Python 3, and has bugs on purpose. Part of its report:
 
 Samples count from 0, after the declared latency is taken off. Channels count from 1.
 
+A Click is a difference that never lasts over 5 ms. One matching sample between two that differ doesn't end a difference, and counts toward its 5 ms. Two in a row do end it.
+
 | Option | | Default |
 |-|-|-|
 | `--renderer PROGRAM` | your program that hosts the effect | required |

@@ -160,7 +160,7 @@ data Survey {
 }
 
 fn Pair.survey(self) -> Survey {
-  var survey = Survey { last: @first, loudest: @first }, run = 0, loudest_level = 0.0
+  var survey = Survey { last: @first, loudest: @first }, run_start = @first, loudest_level = 0.0
   for frame in 0..@standard.frames {
     var error = 0.0, level = 0.0
     for channel in 0..@reference.audio.channels {
@@ -177,15 +177,13 @@ fn Pair.survey(self) -> Survey {
       level = max(level, actual.abs())
     }
 
-    if @standard.allows(error) {
-      run = 0
-      continue
-    }
+    if @standard.allows(error) { continue }
 
-    run += 1
+    // It takes two matching frames to end a run, since a tone matches a dropout as it crosses zero.
+    if frame - survey.last > 2 { run_start = frame }
     survey.count += 1
     survey.last = frame
-    survey.longest_run = max(survey.longest_run, run)
+    survey.longest_run = max(survey.longest_run, frame + 1 - run_start)
     survey.peak = max(survey.peak, error)
     if not @standard.allows(level) { survey.is_heard = true }
     if level > loudest_level {
