@@ -2,9 +2,6 @@
 
 ## Open questions
 - **Should the helpers' second stand still while the command is paused?** It runs on, as the ticket gives them one second at most. What they print in it is kept. But if the pause lasts through that second, and a logger has more than a pipeful left to print, it's ended while it waits to be read, and a `latency=` line in the rest is lost.
-- **Should a run whose only blemish is a skipped setup exit with 0?** It exits with 1. The ticket says that a skip isn't a bug, but doesn't name the exit code, and rule 10 keeps 0 for a run in which every planned setup was compared.
-- **Should a setup be skipped if its first render fails, and its second is declined?** It's an intermittent failure, since rule 7 doesn't let a failure go unreported. If it's a reference, it cancels what needs it.
-- **What should follow if a reference's last render, under `--pinpoint`, is declined?** The reference counts as skipped, and no longer as matched. What was already judged against it stands, so that no failure is hidden (rule 13).
 
 ## Rules that must always hold
 1. My render is shifted by the delay that my effect declares, and by nothing else.
@@ -51,6 +48,7 @@
 - If an edge's second size is the reference, whose last render then shows the bug's symptom, it becomes `edge: not found`.
 - Each planned reference counts as one setup in "matched", "failed" or "skipped".
 - A reference is skipped if its first render is declined, or if that one is sound and its second is declined.
+- A reference whose first render fails, and whose second is declined, cancels what needs it.
 - A skipped setup clears no condition and replaces no reload, and a skipped size ends the search for an edge with `edge: not found`.
 - An unrepeatable preset's line gives no count of skipped setups, as it gives no other count.
 - A render that's stopped, for its time or a file's size, isn't skipped, whatever code it then exits with.

@@ -94,6 +94,13 @@ Once the renderer has exited, whatever it started gets up to one second to finis
 
 To decline a job, such as one with a reload for a preset that can't be saved, exit with a code that you use for nothing else, say 77, and pass `--skip-code 77`. You can do that at any point, since whatever that render printed or wrote is ignored. Its setup is then [skipped](#skipped-setups).
 
+## Limits
+- An effect that's always silent passes, since it matches its references.
+- Samples before the declared latency aren't checked, even for NaN.
+- `latency=` only counts at the start of a line. After other text, it's ignored without a warning.
+- With `--pinpoint`, any steady crash of the cut setup clears a crashing reload, even if it's a different crash.
+- A renderer that prints very much can be slowed into its timeout, since it waits for its prints to be read.
+
 ## What's proved, and what's tested
 Each point below says what's proved for every input, and then where that proof stops. They share three gaps, which are only tested:
 - **Remembering verdicts.** Each setup is judged once, and its verdict is stored for whatever needs it later. The proofs cover how renders lead to a verdict, and what's done with a stored one. They don't show that each setup gets its own verdict back. Every "was judged" below rests on that, even for the exit code.
