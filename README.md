@@ -113,9 +113,9 @@ What's proved:
 - **References.** Each is rendered twice, unless its first render is declined. A render is *usable* if it lasts to the end of the tail, with no NaN or infinity. A reference is accepted exactly when both renders are usable and agree. If a render is neither usable nor declined, the reference fails as the first such render did, and that's steady exactly when the other has the same symptom. If both are usable but they differ, that's a disagreement, and one that's recorded is never forgotten. That the preset is then reported as unrepeatable is only tested.
 - **Other setups.** Each is rendered just as it was asked for (for cuts, see Pinpointing below), and only once the reference with its own control changes has been accepted. It's only canceled if that reference was neither accepted nor skipped, or if two of the preset's reference renders disagreed. It matches exactly when its first render is within the plan's tolerance, over the whole input and tail. If that render fails, there's a second. The setup then fails as the first did, and that's steady exactly when the second has the same symptom.
 - **Skipping.** A job is only declined if its renderer exited with the code of `--skip-code`, so without that option none is. A setup whose first render is declined is skipped, with no second render. A reference is also skipped if its first render is usable and its second is declined. Any other setup is only skipped if it was declined or its reference was skipped, and in the second case it isn't rendered. A setup whose first render fails is never skipped. That exiting with the code always declines the job, that narrowing goes on past a skip, and counting the skipped setups, are only tested.
-- **Narrowing.** It keeps the symptom, and never gives a more complex setup. The setup that it gives was judged to fail steadily, in just the way that's given with it. An intermittent failure is left as it was found. That it finds a simple setup is only tested.
+- **Narrowing.** It keeps the symptom, and never gives a more complex setup. The setup that it gives was judged to fail steadily, in just the way that's given with it. An intermittent failure is left as it was found. That it finds a simple setup, its limit of 200 tries, and when it says that it stopped early, are only tested.
 - **Pinpointing.** Its steps aren't taken without `--pinpoint`. They drop no failure, change no failure's symptom, and cancel nothing more, so long as the preset is still judged. But if their extra renders show that it's unrepeatable, none of its failures is reported. An intermittent failure is left as it was.
-  - Cuts. A failure's simplest setup is only replaced by one with no reloads that was judged to fail steadily, in the way that's given with it. Unless the symptom alone is enough, the check that the two sound alike has passed. That check itself is only tested. So is that the cut job has the same chunks as the reloads gave, right through the latency.
+  - Cuts. A failure's simplest setup is only replaced by one with no reloads that was judged to fail steadily, in the way that's given with it. Unless the symptom alone is enough, the check that the two sound alike has passed. That check itself, whose answer is remembered for each pair, is only tested. So is that the cut job has the same chunks as the reloads gave, right through the latency.
   - Same start. What's left after clearing a condition was judged to fail steadily, from the same sample and channel. That the conditions are tried in order, and that all are cleared that can be, are only tested.
   - The edge. Its two sizes differ by one. With the bug's own changes and reloads, the first is the bug's size or was judged to have its symptom steadily, and the second matched or steadily had another symptom. Which bugs get an edge, that one is found, and withdrawing it if a reference's last render shows the symptom, are only tested.
   - The reference again. Its last render only passes if it's usable and within the tolerance of the sound that was kept. A preset with no steady bug gets no such render. Which references get one, and counting one that fails or is declined, are only tested.
@@ -126,6 +126,8 @@ Also only tested:
 - In simulation and against a plain model: that every planned setup is counted, that no simpler or intermittent failure is left out of the report, and that a judged preset's results don't depend on the order in which renders finish.
 - Against a plain model of `--pinpoint`: each failure's simplest setup and causes, each bug's edge, and that every setup that they rest on was really rendered.
 - With real processes: that a crash, a hang, a file that keeps growing, a changed input or a link for an output fails that render alone, that what a renderer's helpers print within their second counts, that nothing is left running, that a pause isn't taken for a hang, that renders are given your input, and that `--jobs` of them run at once.
+- That a search which stops early names no needless cause, and hides no failure that it met.
+- That the work between renders keeps in step with their number. [slow/pinpoint_speed.sh](slow/pinpoint_speed.sh) times `--pinpoint` on large plans, and is run by hand.
 - The rules of thumb that name symptoms.
 
 A renderer runs with your rights, and isn't in a sandbox. It's stopped if a file in its own folder passes 4 GB. One that fills the disk in another way, uses up the memory or reaches for other renders' files can still spoil the run.

@@ -5,7 +5,7 @@ import sha256
 import sim
 import system { FakeDisk, FakeLog }
 import unix { FakeProcess }
-import ./audio { Audio }
+import ./audio { Audio, Frames }
 import ./compare { Render }
 import ./fake_effect { Activity, FakeEffect, Renders, plan_for }
 import ./renderer { Job, Renderer }
@@ -334,6 +334,36 @@ test "whichever renders fail, the verdicts are those of a plain model" (
   expect results.map(checked => checked.preset) == plan.presets
   for checked in results { effect.check(plan, checked.preset, checked.verdict) }
   expect Renders.most_at_once() <= limit
+}
+
+// It crashes with 100 reloads or more, and hangs with 99 if the one at 1 is missing. The seed gives
+// each job a time to take.
+data CrowdedEffect { seed: u8 }
+
+CrowdedEffect is Renderer {
+  fn render(self, job: Job) -> Renderer.render {
+    _ = tasks.sleep(1s * Int(sha256.sha256("{@seed} {job.chunks} {job.reloads.sum()}")[0]))
+    if job.reloads.size >= 100 { return :failed(Problem { symptom: :crash, detail: "" }) }
+    if job.reloads.size == 99 and not job.reloads.has(1) {
+      return :failed(Problem { symptom: :hang, detail: "" })
+    }
+
+    samples = List.filled(120, F32(0.5))
+    :rendered(Render { audio: Audio { rate: 1000, channels: 1, samples }, latency: 0 })
+  }
+}
+
+test "searches that stop early report what they met, whichever is ahead of the other" {
+  reloads = List.filled_by(100, at => Frames(at + 1))
+  setups: List<Setup> = [Setup { chunks: [8], reloads }, Setup { chunks: [5, 3], reloads }]
+  plan = Plan { ..plan_for(["a"]), setups }
+  expected = with Renderer = CrowdedEffect { seed: 0 } { run(plan, 1, "work") }
+  :judged(tally) = expected[0].verdict else panic("the preset wasn't judged")
+  expect tally.failures.map(
+    failure => (failure.simplest.problem.symptom.name, failure.stopped_early)
+  ) == [("crash", true), ("crash", true), ("hang", true)]
+  effect = CrowdedEffect { seed: each(1, 2, 3) }
+  expect (with Renderer = effect { run(plan, 3, "work") }) == expected
 }
 
 // It clicks if a chunk of 8 is cut short, by a reload or not. If it's fragile, two are a crash.
