@@ -7,14 +7,14 @@ set -eu
 # started hundreds of times, so it names Python itself, and not a slow wrapper in the PATH.
 python3 -c 'import sys; print("#!" + sys.executable, "-S")' > render
 cat >> render <<'PYTHON'
-import json, os, sys
+import os, sys
 from array import array
 
 with open("rendered", "a") as log:
     print(file=log)
     if log.tell() > 1500:
         os.remove(sys.argv[0])  # This stops the run, which could go on for many minutes.
-job = json.load(open(sys.argv[1]))
+job = eval(open(sys.argv[1]).read())  # This JSON is Python too, and importing json is slow.
 if len(job["reloads"]) >= 129:
     os.abort()
 wav = open(sys.argv[2], "rb").read()
