@@ -1,27 +1,18 @@
 # Notes
 
-## Open questions
-- **Should the helpers' second stand still while the command is paused?** It runs on, as the ticket gives them one second at most. What they print in it is kept. But if the pause lasts through that second, and a logger has more than a pipeful left to print, it's ended while it waits to be read, and a `latency=` line in the rest is lost.
-
 ## Rules that must always hold
 1. My render is shifted by the delay that my effect declares, and by nothing else.
-2. Every mismatch names its exact first sample, and a render that differs never passes (32-bit PCM is compared after rounding).
+2. Every mismatch names its exact first sample, and a render that differs never passes, whatever its symptom is called (32-bit PCM is compared after rounding).
 3. If two reference renders disagree, that preset is reported as unrepeatable and isn't judged.
 4. A failed reference cancels only the comparisons that need it.
 5. A render that crashes, hangs or spoils its own files costs me that render alone, and nothing is left running.
 6. The simplest setup that I'm given was really rendered, and showed the same symptom. No simpler one that showed it is kept from me.
-7. Every planned setup that fails is in the report under its first failed render's symptom, in whatever order the renders finish.
-8. A cause is only named for a setup that showed the same symptom twice.
-9. A setup that failed even once is never counted as matched.
-10. The exit code is 0 only if every planned setup of every preset was compared and matched.
-11. A condition is only cleared of blame by a setup without it that was really rendered, and failed steadily.
-12. Both sizes of an edge were really rendered, they differ by one, and only the first showed the symptom.
-13. Pinpointing hides no failure: each planned setup of a judged preset that fails is still listed under its own symptom.
-14. Without `--skip-code`, nothing is skipped.
-15. Only the code that I name makes a skip. Any other code, or any signal, is still a crash.
-16. A delay that's declared within a second of my renderer's exit, by anything that it started, is never lost.
-17. Stopping narrowing early hides no failure that was met, and the report doesn't depend on the order in which renders finish.
-18. Naming a symptom never changes whether a render passes, or its first sample.
+7. No failure of a judged preset is hidden, by pinpointing or by stopping narrowing early. Every planned setup that fails is in the report under its first failed render's symptom, and what's reported doesn't depend on the order in which renders finish.
+8. A cause is only named for a setup that showed the same symptom twice. A condition is only cleared of blame by a setup without it that was really rendered, and failed steadily.
+9. A setup that failed even once is never counted as matched, and the exit code is 0 only if every planned setup of every preset was compared and matched.
+10. Both sizes of an edge were really rendered, they differ by one, and only the first showed the symptom.
+11. Only the code that I name with `--skip-code` makes a skip. Any other code, or any signal, is still a crash.
+12. A delay that's declared within a second of my renderer's exit, by anything that it started, is never lost. The one limit is that the second runs on while the command is paused, so a logger with more than a pipeful left to print can then be ended before it's done.
 
 ## Other rules
 - Only the input and its tail are compared. Extra output is ignored, and a render that stops early counts as silent from there.
