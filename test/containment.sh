@@ -4,16 +4,10 @@ set -eu
 . "$(dirname "$0")/helpers.sh"
 echo '{"chunks": [[7], [9]], "reloads": []}' > plan.json
 
-# Writes a renderer that copies its input, and then runs $1 if its chunks are of 7.
-renderer() {
-  printf '#!/bin/sh\ncp "$2" "$3"\nif grep -qF "[7]" "$1"; then\n%s\nfi\n' "$1" > render
-  chmod +x render
-}
-
 # Expects that the command $1 fails one render with the text $2, and that the others match. Any
 # further arguments are options.
 contained() {
-  renderer "$1"
+  faulty_renderer 7 "$1"
   shift
   expect 1 "$@" --renderer ./render --plan plan.json --timeout 5s
   grep -qF '2 matched, 1 failed' out
@@ -65,12 +59,12 @@ done
 contained ': > "$2"; exit 4' 'exited with code 4' --jobs 1
 
 # A helper that outlives a good render is stopped, and isn't a failure.
-renderer 'sleep 60 & echo $! > pid'
+faulty_renderer 7 'sleep 60 & echo $! > pid'
 expect 0 '3 matched, 0 failed' --renderer ./render --plan plan.json
 nothing_is_left
 
 # Runs that start together each get a folder of their own.
-renderer 'exit 1'
+faulty_renderer 7 'exit 1'
 for _ in 1 2 3 4; do "$PROGRAM" --renderer ./render --plan plan.json --out together > /dev/null & done
 wait
 [ "$(ls together/*/bug-1.json | wc -l)" -eq 4 ]
@@ -82,7 +76,7 @@ contained 'mv "$2" "$3" elsewhere; rm -r "${3%/*}"; ln -s "$PWD/elsewhere" "${3%
 
 # SIGHUP, SIGINT and SIGTERM each stop the renders, and give no verdict. A job in the background may
 # start with a signal ignored, so Python undoes that.
-renderer 'echo $$ > pid; exec sleep 60'
+faulty_renderer 7 'echo $$ > pid; exec sleep 60'
 for number in 1 2 15; do
   python3 -c "import os, signal, sys
 signal.signal($number, signal.SIG_DFL)

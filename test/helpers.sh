@@ -10,3 +10,15 @@ expect() {
     exit 1
   fi
 }
+
+# Writes ./render, which copies its input, and then runs the command $2 if its chunks are of $1.
+# That command has the job in $1, the input in $2 and the output in $3.
+faulty_renderer() {
+  cat > render <<SHELL
+#!/usr/bin/env bash
+cp "\$2" "\$3"
+grep -qF '[$1]' "\$1" || exit 0
+$2
+SHELL
+  chmod +x render
+}

@@ -4,12 +4,11 @@ set -eu
 . "$(dirname "$0")/helpers.sh"
 echo '{"chunks": [[441]], "reloads": []}' > plan.json
 
-# It copies its input, and runs $THEN if its chunks are of 441. A slow logger passes its prints on.
+# It runs ./render, and a slow logger passes the prints on.
 cat > logged <<'SHELL'
 #!/usr/bin/env bash
 exec > >(sleep 0.2; cat)
-cp "$2" "$3"
-if grep -qF '[441]' "$1"; then eval "$THEN"; fi
+exec ./render "$@"
 SHELL
 
 # Writes the input to the output, 32 samples late.
@@ -24,10 +23,10 @@ PYTHON
 chmod +x logged delay
 
 # A true latency passes, and a false one doesn't.
-export THEN='./delay "$2" "$3"; echo latency=32'
+faulty_renderer 441 './delay "$2" "$3"; echo latency=32'
 expect 0 'default: 2 matched, 0 failed' --renderer ./logged --plan plan.json
 
-export THEN='echo latency=32'
+faulty_renderer 441 'echo latency=32'
 expect 1 Presets --renderer ./logged --plan plan.json --out false
 diff - out <<'REPORT'
 Wrong declared latency
@@ -41,31 +40,28 @@ Presets
 REPORT
 
 # A helper that never finishes isn't a failure.
-export THEN='sleep 30 &'
+faulty_renderer 441 'sleep 30 &'
 expect 0 'default: 2 matched, 0 failed' --renderer ./logged --plan plan.json
 
 # The rest try each kind of helper. Each runs its argument after the renderer has exited.
-cat > render <<'SHELL'
-#!/usr/bin/env bash
+cat > kinds <<'SHELL'
 export input=$2 output=$3
 in_background() { sh -c "sleep 0.3; $1" & }
 orphaned() { (in_background "$1" &); }
 in_own_session() { setsid sh -c "sleep 0.3; $1" & }
 through_logger() { exec > >(sleep 0.3; cat) 2> >(sleep 0.3; cat >&2); sh -c "$1" & }
-cp "$2" "$3"
-if grep -qF '[441]' "$1"; then eval "$THEN"; fi
 SHELL
-chmod +x render
 
 # Expects the exit code $2 and the text $3 if the renderer ends with the command $1, and that
 # nothing outlives the run. Any further arguments are options.
 ends_with() {
-  export THEN="$1"
+  ending=$1
+  faulty_renderer 441 ". ./kinds; $ending"
   shift
   : > pids
   expect "$@" --renderer ./render --plan plan.json
   for pid in $(cat pids); do
-    if kill -0 "$pid" 2> /dev/null; then echo "'$THEN' left a process running"; exit 1; fi
+    if kill -0 "$pid" 2> /dev/null; then echo "'$ending' left a process running"; exit 1; fi
   done
 }
 
@@ -86,7 +82,7 @@ ends_with "in_background 'echo \$\$ >> pids; sleep 5; echo latency=5'" 0 '2 matc
 ends_with "sleep 2.2; in_own_session '$linger'" 1 'still running after 3s' --timeout 3s
 
 # Nothing is waited for if nothing is left. Otherwise these 13 renders would take 13 seconds.
-export THEN=:
+faulty_renderer 441 :
 started=$(date +%s)
 expect 0 '12 matched, 0 failed' --renderer ./render --jobs 1
 [ $(($(date +%s) - started)) -lt 10 ]

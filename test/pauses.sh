@@ -1,21 +1,14 @@
 #!/bin/sh
 # Checks that a render isn't blamed for time in which the program was paused, as by Ctrl-Z.
 set -eu
+. "$(dirname "$0")/helpers.sh"
 
 # Pauses the program for longer than its timeout, while a render runs the command $1. Expects the
 # text $2 in the report.
 paused() (
   cd "$(mktemp -d case.XXXXXX)"
   echo '{"chunks": [[7]], "reloads": []}' > plan.json
-  cat > render <<SHELL
-#!/bin/sh
-cp "\$2" "\$3"
-grep -qF '[7]' "\$1" || exit 0
-touch started
-until [ -e paused ]; do sleep 0.05; done
-$1
-SHELL
-  chmod +x render
+  faulty_renderer 7 "touch started; until [ -e paused ]; do sleep 0.05; done; $1"
 
   "$PROGRAM" --renderer ./render --plan plan.json --timeout 4s > out &
   for _ in $(seq 600); do [ -e started ] && break; sleep 0.05; done

@@ -6,13 +6,7 @@ set -eu
 echo '{"chunks": [[7], [9]], "reloads": []}' > plan.json
 
 # With chunks of 7, it adds a gigabyte to the file $NAME ten times a second, and never ends.
-cat > render <<'SHELL'
-#!/bin/sh
-cp "$2" "$3"
-grep -qF '[7]' "$1" || exit 0
-while truncate -s +1G "${3%/*}/$NAME"; do echo >> gigabytes; sleep 0.1; done
-SHELL
-chmod +x render
+faulty_renderer 7 'while truncate -s +1G "${3%/*}/$NAME"; do echo >> gigabytes; sleep 0.1; done'
 
 # It's stopped soon after 4 GB, whichever of its files grows, and the space is given back.
 for NAME in output.wav output.wav.part input.wav .log; do

@@ -109,16 +109,9 @@ Presets
   default: 1 matched, 1 failed
 REPORT
 
-# This one copies its input, and then runs $THEN if its chunks are of 7.
-cat > render <<'SHELL'
-#!/bin/sh
-cp "$2" "$3"
-if grep -qF '[7]' "$1"; then eval "$THEN"; fi
-SHELL
-
 # Whatever a declined render printed or wrote is ignored.
 for mess in : 'echo latency=soon; echo no >&2' 'rm "$3"' ': > "$2"' 'ln -sf /nowhere "$3"'; do
-  export THEN="$mess; exit 77"
+  faulty_renderer 7 "$mess; exit 77"
   reports '{"chunks":[[7],[9]],"reloads":[]}' --renderer ./render --skip-code 77 <<'REPORT'
 Presets
   default: 2 matched, 0 failed, 1 skipped
@@ -127,11 +120,11 @@ REPORT
 done
 
 # Being stopped doesn't turn a hang into a skip.
-export THEN='trap "exit 77" TERM; sleep 60 & wait'
+faulty_renderer 7 'trap "exit 77" TERM; sleep 60 & wait'
 expect 1 'still running after 3s' --renderer ./render --plan plan.json --skip-code 77 --timeout 3s
 grep -qx '  default: 2 matched, 1 failed' out
 
 # With nothing declined, the option changes nothing.
-export THEN=:
+faulty_renderer 7 :
 expect 0 Presets --renderer ./render --plan plan.json --skip-code 77
 grep -qx '  default: 3 matched, 0 failed' out
