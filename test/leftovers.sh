@@ -27,8 +27,7 @@ faulty_renderer 441 './delay "$2" "$3"; echo latency=32'
 expect 0 'default: 2 matched, 0 failed' --renderer ./logged --plan plan.json
 
 faulty_renderer 441 'echo latency=32'
-expect 1 Presets --renderer ./logged --plan plan.json --out false
-diff - out <<'REPORT'
+reports --renderer ./logged --plan plan.json --out false <<'REPORT'
 Wrong declared latency
   #1 default, caused by chunk size
     simplest: chunks of 441

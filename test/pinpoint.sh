@@ -43,18 +43,11 @@ if "once" in bugs and job["chunks"] == [960] and turn == 1 or "third-aborts" in 
 open(sys.argv[3], "wb").write(wav[:44] + samples.tobytes())
 PYTHON
 chmod +x render
-
-# With the bugs $1, expects the report that's on standard input, apart from each problem's details.
-reports() {
-  cat > expected
-  rm -rf rendered runs
-  export BUGS="$1"
-  expect 1 Presets --renderer ./render --plan plan.json --out runs --pinpoint
-  grep -v -e '^      ' -e '^$' out | diff expected -
-}
+pinpoint='--renderer ./render --plan plan.json --pinpoint'
 
 echo '{"chunks":[],"reloads":[[24000]]}' > plan.json
-reports short <<'REPORT'
+export BUGS=short
+reports_in_outline $pinpoint <<'REPORT'
 Click
   #1 default, caused by chunk size
     simplest: chunks of 512; cut at 24000
@@ -69,13 +62,14 @@ sed -n 's/^ *repeat: //p' out | sh
 python3 - <<'PYTHON'
 import json
 from array import array
-job = json.load(open("runs/run-1/bug-1.json"))
+job = json.load(open("samesound-out/run-1/bug-1.json"))
 assert job["reloads"] == [] and job["chunks"] == [512] * 46 + [448] + [512] * 141, job
-given, made = (array("f", open(f"runs/run-1/{name}.wav", "rb").read()[44:]) for name in ["input", "bug-1"])
+given, made = (array("f", open(f"samesound-out/run-1/{name}.wav", "rb").read()[44:]) for name in ["input", "bug-1"])
 assert [at // 2 for at in range(len(given)) if given[at] != made[at]] == [23999, 23999]
 PYTHON
 
-reports 'short pop' <<'REPORT'
+export BUGS='short pop'
+reports_in_outline $pinpoint <<'REPORT'
 Click
   #1 default, caused by save and reload
     simplest: chunks of 512; reload at 24000
@@ -86,7 +80,8 @@ Presets
 REPORT
 
 echo '{"chunks":[[441]],"reloads":[[24000]]}' > plan.json
-reports odd <<'REPORT'
+export BUGS=odd
+reports_in_outline $pinpoint <<'REPORT'
 Drift
   #1 default, caused by chunk size
     simplest: chunks of 441; reload at 24000
@@ -101,7 +96,8 @@ Presets
 REPORT
 
 echo '{"chunks":[[4096]],"reloads":[]}' > plan.json
-reports long <<'REPORT'
+export BUGS=long
+reports_in_outline $pinpoint <<'REPORT'
 Crash
   #1 default, caused by chunk size
     simplest: chunks of 4096
@@ -112,7 +108,8 @@ REPORT
 [ "$(uniq rendered | tr -d '[]' | paste -sd " " -)" = \
   '512 4096 2304 1408 960 1184 1072 1016 1044 1030 1023 1026 1024 1025 512' ]
 
-reports 'long once' <<'REPORT'
+export BUGS='long once'
+reports_in_outline $pinpoint <<'REPORT'
 Crash
   #1 default, caused by chunk size
     simplest: chunks of 4096
@@ -123,13 +120,15 @@ Presets
   default: 1 matched, 2 failed
 REPORT
 
-reports 'long third-differs' <<'REPORT'
+export BUGS='long third-differs'
+reports_in_outline $pinpoint <<'REPORT'
 Presets
   default: unrepeatable, so not judged
     two renders disagree with chunks of 512
 REPORT
 
-reports 'long third-aborts' <<'REPORT'
+export BUGS='long third-aborts'
+reports_in_outline $pinpoint <<'REPORT'
 Crash
   #1 default, caused by chunk size
     simplest: chunks of 4096
@@ -144,8 +143,7 @@ REPORT
 cat > plan.json <<'JSON'
 {"presets":[{"name":"a"},{"name":"b"}],"chunks":[[64]],"changes":[[{"at":9,"control":"mix","value":0.25}]],"reloads":[[100]]}
 JSON
-expect 1 Presets --pinpoint --renderer true --plan plan.json
-diff - out <<'REPORT'
+reports --pinpoint --renderer true --plan plan.json <<'REPORT'
 Unusable output
   #1 a, even in plain playback
     simplest: chunks of 512
@@ -169,8 +167,7 @@ Presets
 REPORT
 
 echo '{"reference_chunk":1,"chunks":[[2]],"reloads":[]}' > plan.json
-expect 1 Presets --renderer false --plan plan.json --pinpoint --jobs 1 --out elsewhere
-diff - out <<'REPORT'
+reports --renderer false --plan plan.json --pinpoint --jobs 1 --out elsewhere <<'REPORT'
 Crash
   #1 default, even in plain playback
     simplest: chunks of 1

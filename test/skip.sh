@@ -3,19 +3,9 @@
 set -eu
 . "$(dirname "$0")/helpers.sh"
 
-# With the plan $1 and the remaining options, expects the report that's on standard input.
-reports() {
-  cat > expected
-  printf '%s\n' "$1" > plan.json
-  shift
-  rm -rf rendered samesound-out
-  expect 1 Presets --plan plan.json "$@"
-  diff expected out
-}
-
 # The shell takes the job for a script. It exits with 127, unless a control's name kills it.
-reports '{"presets":[{"name":"a"},{"name":"b","controls":{"$(kill -9 $$)":1}}]}' \
-  --renderer sh --skip-code 127 <<'REPORT'
+echo '{"presets":[{"name":"a"},{"name":"b","controls":{"$(kill -9 $$)":1}}]}' > plan.json
+reports --plan plan.json --renderer sh --skip-code 127 <<'REPORT'
 Crash
   #1 b, even in plain playback
     simplest: chunks of 512
@@ -28,8 +18,8 @@ Presets
     11 canceled, since this reference failed: chunks of 512
 REPORT
 
-reports '{"chunks":[[64],[441]],"reloads":[],"changes":[[{"at":9,"control":"$(kill -9 $$)","value":0.5}]]}' \
-  --renderer sh --skip-code 127 --jobs 1 <<'REPORT'
+echo '{"chunks":[[64],[441]],"reloads":[],"changes":[[{"at":9,"control":"$(kill -9 $$)","value":0.5}]]}' > plan.json
+reports --plan plan.json --renderer sh --skip-code 127 --jobs 1 <<'REPORT'
 Crash
   #1 default, caused by control changes
     simplest: chunks of 512; $(kill -9 $$)=0.5 at 9
@@ -42,9 +32,9 @@ Presets
 REPORT
 
 # A signal isn't taken for its number, or for the code that a shell would give it.
+echo '{"presets":[{"name":"b","controls":{"$(kill -9 $$)":1}}],"chunks":[[64]],"reloads":[]}' > plan.json
 for skip_code in 9 137; do
-  reports '{"presets":[{"name":"b","controls":{"$(kill -9 $$)":1}}],"chunks":[[64]],"reloads":[]}' \
-    --renderer sh --skip-code $skip_code <<'REPORT'
+  reports --plan plan.json --renderer sh --skip-code $skip_code <<'REPORT'
 Crash
   #1 b, even in plain playback
     simplest: chunks of 512
@@ -83,13 +73,12 @@ chmod +x render
 
 export BUGS='unsaved clicks'
 echo '{"chunks":[[64],[441]],"reloads":[[24000]]}' > plan.json
-rm -rf rendered
-expect 1 'first differs at sample 100,' --renderer ./render --plan plan.json --skip-code 77
-grep -v '^      ' out > outline
-diff - outline <<'REPORT'
+reports --plan plan.json --renderer ./render --skip-code 77 <<'REPORT'
 Click
   #1 default, caused by chunk size
     simplest: chunks of 441
+      first differs at sample 100, channel 1: 0.2144673 instead of 0.1144673; off by up to -20.0 dBFS
+      repeat: ./render samesound-out/run-1/bug-1.json samesound-out/run-1/input.wav samesound-out/run-1/bug-1.wav
 
 Presets
   default: 2 matched, 1 failed, 3 skipped
@@ -97,7 +86,8 @@ REPORT
 [ "$(grep 24000 rendered | LC_ALL=C sort | paste -sd ' ' -)" = '[441] [24000] [512] [24000] [64] [24000]' ]
 
 export BUGS='picky aborts'
-reports '{"chunks":[[441,64,32]],"reloads":[]}' --renderer ./render --skip-code 77 <<'REPORT'
+echo '{"chunks":[[441,64,32]],"reloads":[]}' > plan.json
+reports --plan plan.json --renderer ./render --skip-code 77 <<'REPORT'
 Crash
   #1 default, caused by chunk size
     simplest: chunks of 441, 64
@@ -110,9 +100,10 @@ Presets
 REPORT
 
 # Whatever a declined render printed or wrote is ignored.
+echo '{"chunks":[[7],[9]],"reloads":[]}' > plan.json
 for mess in : 'echo latency=soon; echo no >&2' 'rm "$3"' ': > "$2"' 'ln -sf /nowhere "$3"'; do
   faulty_renderer 7 "$mess; exit 77"
-  reports '{"chunks":[[7],[9]],"reloads":[]}' --renderer ./render --skip-code 77 <<'REPORT'
+  reports --plan plan.json --renderer ./render --skip-code 77 <<'REPORT'
 Presets
   default: 2 matched, 0 failed, 1 skipped
 REPORT
