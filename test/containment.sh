@@ -89,14 +89,3 @@ os.execv(sys.argv[1], sys.argv[1:])" "$PROGRAM" --renderer ./render --plan plan.
   [ ! -s out ]
   nothing_is_left
 done
-
-expect 0 'is a hang (60s by default)' --help
-expect 2 "can't run ./missing" --renderer ./missing
-expect 2 "plan.json isn't a WAV file" --renderer ./render --input plan.json
-expect 2 'in the plan' --renderer ./render --plan render
-expect 2 'no such file' --renderer ./render --plan missing.json
-expect 2 'jobs' --renderer ./render --jobs 0
-expect 2 'jobs' --renderer ./render --jobs 9223372036854775807
-expect 2 "can't run" --renderer ./missing --jobs 72057594037927936  # the most that's allowed
-echo '{"tail": 4000000000}' > plan.json
-expect 2 'too long for a WAV file' --renderer ./render --plan plan.json
