@@ -15,3 +15,5 @@ expect 2 'jobs' --renderer ./render --jobs 9223372036854775807
 expect 2 "can't run" --renderer ./missing --jobs 72057594037927936  # the most that's allowed
 echo '{"tail": 4000000000}' > plan.json
 expect 2 'too long for a WAV file' --renderer ./render --plan plan.json
+echo '{"tail": 100, "reloads": [[48100]]}' > plan.json
+expect 2 'a reload at 48100 is past the last sample, which is 48099' --renderer false --plan plan.json
