@@ -52,6 +52,8 @@ ChunkedEffect is Renderer {
     for at in job.reloads {
       if bugs.has("pops") { samples[at] = 0.25 }
       if bugs.has("rounds") { samples[at] += 0.000_001 }
+      if bugs.has("hums") { samples[at] += 0.0005 }
+      if bugs.has("thumps") { samples[at] += 0.05 }
     }
 
     size = job.chunks[0]
@@ -156,6 +158,18 @@ test "a cut that has the same symptom but another sound is a bug of its own" {
     "Presets",
     "it: 1 matched, 2 failed",
   ]
+}
+
+test "a cut's sound is compared with its reload's at the plan's tolerance" {
+  (bug, tolerance, cause) = each(
+    ("rounds", "0", "save and reload"),
+    ("hums", "0.00001", "save and reload"),
+    ("hums", "0.001", "chunk size"),
+    ("thumps", "0.04", "save and reload"),
+    ("thumps", "0.06", "chunk size"),
+  )
+  expect pinpointed("clicks {bug}", "{one_reload}, \"tolerance\": {tolerance}")[1]
+    == "#1 it, caused by {cause}"
 }
 
 test "where there's no sound to compare, the same symptom is enough" {
