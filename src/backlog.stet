@@ -1,8 +1,8 @@
 // While following one symptom, a search may meet another that's new, or has a simpler setup. This
 // chooses which of those to narrow next. There may be many thousands, so each is looked at once.
+import ./failures { Failure }
 import ./ledger { Known }
 import ./narrow { Finding }
-import ./session { Failure }
 import ./setups { ChunkSize, Setup }
 
 pub type Backlog {
@@ -23,7 +23,7 @@ fn is_simpler(one: Lead, other: Lead) -> Bool {
 pub fn Backlog.new(failures: [Failure], plain_chunk: ChunkSize) -> Backlog {
   var backlog = Backlog { plain_chunk }
   for failure in failures {
-    if not failure.is_intermittent { backlog.note_reported(failure.simplest) }
+    if failure is :steady(steady) { backlog.note_reported(steady.simplest) }
   }
 
   backlog

@@ -1,15 +1,12 @@
 // Gathers the failures that look like one bug.
+import ./failures { Failure }
 import ./narrow { Finding }
-import ./session { Failure }
-import ./setups { ChunkSize, Condition, Setup }
+import ./setups { ChunkSize }
 
-// A preset's failures that have one symptom, and the same causes. Its intermittent ones form
-// a group of their own, whose causes are none.
+// A preset's failures that have one symptom, and either have the same causes or are all
+// intermittent.
 pub data Group {
-  causes: List<Condition>?,
-  simplest: Finding,
-  stopped_early: Bool,  // false if any search finished with the simplest setup
-  same_start: Setup?,   // that of the simplest failure
+  leader: Failure,  // the one with the simplest setup, which the report describes
   members: List<Finding>,
 }
 
@@ -21,21 +18,16 @@ pub fn gather(failures: [Failure], plain_chunk: ChunkSize) -> List<Group> {
     any group in result { stands_for(group, failure, plain_chunk) }
   }
 
-  // No group mixes symptoms, and none makes up its simplest setup.
+  // No group makes up its leader.
   claim every group in result {
-    every member in group.members { member.problem.symptom == group.simplest.problem.symptom }
-      and any failure in failures {
-        identical(failure.simplest, group.simplest)
-          and identical(failure.same_start, group.same_start)
-          and has_causes_of(group, failure, plain_chunk)
-      }
+    any failure in failures { identical(failure, group.leader) }
   }
 
-  // Causes are only named for steady failures.
+  // No group mixes symptoms or causes, or steady failures with intermittent ones.
   claim every group in result {
     every member in group.members {
       any failure in failures {
-        identical(failure.found, member) and failure.is_intermittent == (group.causes is none)
+        identical(failure.found(), member) and are_one_bug(group.leader, failure, plain_chunk)
       }
     }
   }
@@ -43,51 +35,57 @@ pub fn gather(failures: [Failure], plain_chunk: ChunkSize) -> List<Group> {
   // One bug isn't split in two.
   claim every i in 0..result.size {
     every j in 0..i {
-      result[i].simplest.problem.symptom != result[j].simplest.problem.symptom
-        or result[i].causes != result[j].causes
+      not are_one_bug(result[i].leader, result[j].leader, plain_chunk)
     }
   }
 
   var groups = List<Group>()
   for failure in failures {
-    Failure { found, simplest, stopped_early, same_start, .. } = failure
-    causes = failure.causes(plain_chunk)
-    symptom = found.problem.symptom
-    if groups.find_where(
-      group => group.simplest.problem.symptom == symptom and group.causes == causes
-    ) is some(at) {
+    if groups.find_where(group => group.admits(failure, plain_chunk)) is some(at) {
       groups[at].add(failure, plain_chunk)
     } else {
-      groups.push(Group { causes, simplest, stopped_early, same_start, members: [found] })
+      groups.push(Group { leader: failure, members: [failure.found()] })
     }
   }
 
   groups
 }
 
-fn Group.add(edit self, failure: Failure, plain_chunk: ChunkSize) {
-  @members.push(failure.found)
-  if failure.simplest.setup.complexity(plain_chunk) < @simplest.setup.complexity(plain_chunk) {
-    @simplest = failure.simplest
-    @stopped_early = failure.stopped_early
-    @same_start = failure.same_start
-  } else if not failure.stopped_early and failure.simplest.setup == @simplest.setup {
-    @stopped_early = false
-  }
+fn Group.admits(self, failure: Failure, plain_chunk: ChunkSize) -> Bool {
+  if failure.found().problem.symptom != @leader.found().problem.symptom { return false }
+  :steady(leader) = @leader else return failure is :intermittent(_)
+  failure is :steady(steady) and steady.causes(plain_chunk) == leader.causes(plain_chunk)
 }
+
+fn Group.add(edit self, failure: Failure, plain_chunk: ChunkSize) {
+  @members.push(failure.found())
+  if is_better_leader(failure, @leader, plain_chunk) { @leader = failure }
+}
+
+// If two searches ended at one setup, the one that finished leads. So a bug only says that
+// narrowing stopped early if every search that ended there did.
+fn is_better_leader(failure: Failure, leader: Failure, plain_chunk: ChunkSize) -> Bool {
+  setup = failure.simplest().setup
+  best = leader.simplest().setup
+  setup.complexity(plain_chunk) < best.complexity(plain_chunk)
+    or (stopped_early(leader) and not stopped_early(failure) and setup == best)
+}
+
+fn stopped_early(failure: Failure) -> Bool { failure is :steady(steady) and steady.stopped_early }
 
 pub spec fn stands_for(group: Group, failure: Failure, plain_chunk: ChunkSize) -> Bool {
-  any member in group.members { identical(member, failure.found) }
-    and group.simplest.problem.symptom == failure.found.problem.symptom
-    and has_causes_of(group, failure, plain_chunk)
-    and group.simplest.setup.complexity(plain_chunk)
-      <= failure.simplest.setup.complexity(plain_chunk)
+  any member in group.members { identical(member, failure.found()) }
+    and are_one_bug(group.leader, failure, plain_chunk)
+    and group.leader.simplest().setup.complexity(plain_chunk)
+      <= failure.simplest().setup.complexity(plain_chunk)
 }
 
-spec fn has_causes_of(group: Group, failure: Failure, plain_chunk: ChunkSize) -> Bool {
-  match group.causes {
-    some(causes) => not failure.is_intermittent
-      and causes == (failure.same_start else failure.simplest.setup).conditions(plain_chunk)
-    none => failure.is_intermittent
+spec fn are_one_bug(one: Failure, other: Failure, plain_chunk: ChunkSize) -> Bool {
+  match (one, other) {
+    (:steady(ours), :steady(theirs)) => ours.found.problem.symptom == theirs.found.problem.symptom
+      and (ours.same_start else ours.simplest.setup).conditions(plain_chunk)
+        == (theirs.same_start else theirs.simplest.setup).conditions(plain_chunk)
+    (:intermittent(ours), :intermittent(theirs)) => ours.problem.symptom == theirs.problem.symptom
+    else => false
   }
 }

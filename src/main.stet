@@ -94,7 +94,7 @@ fn prepare(options: Options) -> (Plan, Program) {
 // Saves a bug's simplest job beside its reference's, and returns the shell line that renders it.
 fn save_jobs(bug: Bug, number: Int, plan: Plan, program: Program) -> Text {
   folder = program.folder
-  setup = bug.group.simplest.setup
+  setup = bug.group.leader.simplest().setup
   reference = setup.reference(plan.plain_chunk)
   io.save_new(folder.job(number), json.encode(Job(bug.preset, setup)))
   io.save_new(folder.reference_job(number), json.encode(Job(bug.preset, reference)))

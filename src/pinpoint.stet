@@ -1,10 +1,11 @@
 // The experiments that `--pinpoint` makes on a failure, once it has been narrowed.
 import tasks
+import ./failures { Steady }
 import ./groups { Group }
 import ./judge { Judge }
 import ./ledger { Outcome }
 import ./narrow { Finding }
-import ./session { Failure, was_judged }
+import ./session { was_judged }
 import ./setups { ChunkSize, Condition, Setup }
 import ./symptoms { Symptom }
 
@@ -12,14 +13,8 @@ import ./symptoms { Symptom }
 pub type Edge = between(showing: ChunkSize, other: ChunkSize) | not_found
 
 // `end` is the length of a render, with its latency.
-pub fn refine(referee: Judge, failure: Failure, end: Size) -> Failure {
-  claim if succeeds {
-    identical(result.found, failure.found) and result.is_intermittent == failure.is_intermittent
-  }
-
-  claim if failure.is_intermittent {
-    Judge.outcome never called and if succeeds { identical(result, failure) }
-  }
+pub fn refine(referee: Judge, failure: Steady, end: Size) -> Steady {
+  claim if succeeds { identical(result.found, failure.found) }
 
   // The simplest setup only changes to one without reloads, that steadily had the problem given.
   claim if succeeds and not identical(result.simplest, failure.simplest) {
@@ -28,13 +23,12 @@ pub fn refine(referee: Judge, failure: Failure, end: Size) -> Failure {
   }
 
   // What's left after clearing a condition failed steadily too, from the same sample and channel.
-  claim if succeeds and not failure.is_intermittent and result.same_start is some(left) {
+  claim if succeeds and result.same_start is some(left) {
     failed_from_start_of(left, result.simplest)
   }
 
-  if failure.is_intermittent { return failure }
   simplest = as_cuts(referee, failure.simplest, end) else failure.simplest
-  Failure { ..failure, simplest, same_start: same_start(referee, simplest) }
+  Steady { ..failure, simplest, same_start: same_start(referee, simplest) }
 }
 
 // Returns the same failure with cuts for reloads, if the reloads only mattered by ending a chunk.
@@ -82,12 +76,9 @@ fn same_start(referee: Judge, found: Finding) -> Setup? {
   left
 }
 
-pub fn has_edge(bug: Group) -> Bool {
-  setup = bug.simplest.setup
-  bug.causes is some(causes)
-    and causes.has(:chunks)
-    and setup.chunks.size == 1
-    and setup.cuts.is_empty()
+pub fn has_edge(failure: Steady, plain_chunk: ChunkSize) -> Bool {
+  setup = failure.simplest.setup
+  failure.causes(plain_chunk).has(:chunks) and setup.chunks.size == 1 and setup.cuts.is_empty()
 }
 
 // Searches between a bug's one chunk size and the reference's.
@@ -126,14 +117,14 @@ fn shows_symptom(referee: Judge, bug: Finding, size: ChunkSize) -> Bool? {
 // Renders once more each accepted reference that a steady bug was judged against, and returns each
 // with its new outcome. One that sounds different is recorded as a disagreement.
 pub fn recheck_references(referee: Judge, bugs: [Group]) -> List<(Setup, Outcome)> {
-  claim if every bug in bugs { bug.causes is none } {
+  claim if every bug in bugs { bug.leader is :intermittent(_) } {
     Judge.outcome never called and Judge.recheck never called
   }
 
   var accepted = Map<Text, Setup>()
   for bug in bugs {
-    if bug.causes is none { continue }
-    reference = bug.simplest.setup.reference(referee.plan.plain_chunk)
+    :steady(leader) = bug.leader else continue
+    reference = leader.simplest.setup.reference(referee.plan.plain_chunk)
     if referee.outcome(reference) is :matched { accepted[reference.key()] = reference }
   }
 

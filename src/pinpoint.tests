@@ -6,6 +6,7 @@ import system { FakeDisk, FakeLog }
 import unix { FakeProcess }
 import ./audio { Audio }
 import ./compare { Render }
+import ./failures { Failure }
 import ./fake_effect { Activity, Renders }
 import ./plans { Plan }
 import ./renderer { Job, Renderer }
@@ -419,7 +420,7 @@ ScriptedEffect is Renderer {
   }
 }
 
-fn scripted(take setups: List<Setup>, take script: List<(Setup, Fate)>) -> List<session.Failure> {
+fn scripted(take setups: List<Setup>, take script: List<(Setup, Fate)>) -> List<Failure> {
   plan = Plan { ..plan_of("a", one_reload), setups }
   results = with Renderer = ScriptedEffect { script } { session.run(plan, 3, ".", pinpoints: true) }
   :judged(tally) = results[0].verdict else panic("the preset wasn't judged")
@@ -440,8 +441,9 @@ test "changes are left out, then reloads, then the size, and what's cleared stay
     each(("sr s r", "s"), ("sr sc", "sr"), ("sc rc", "sc"), ("rc", "rc"), ("sr r", "r"))
   var script = clicking.words().map(letters => (setup_with(letters), Fate.click))
   script.push((setup_with("src"), :nan))
-  failure = scripted([setup_with("src")], script)[0]
-  expect failure.simplest.setup == setup_with("src") and failure.same_start == setup_with(left)
+  expect scripted([setup_with("src")], script)[0] is :steady(failure)
+    and failure.simplest.setup == setup_with("src")
+    and failure.same_start == setup_with(left)
 }
 
 // Only the search for the crash meets the reload at 74.
@@ -452,7 +454,7 @@ test "a reload that was only a cut doesn't hide another that really is to blame"
     [harmless, both],
     [(harmless, :click), (cut, :click), (both, :crash), (harmful, :late_click)],
   )
-  expect failures.map(failure => failure.simplest.setup) == [cut, both, harmful]
+  expect failures.map(failure => failure.simplest().setup) == [cut, both, harmful]
 }
 
 // An effect whose bugs follow no pattern. The seed gives each job a time to take, and a fate for
@@ -555,21 +557,22 @@ fn ArbitraryEffect.due_edge(self, bug: Finding) -> Edge {
 fn ArbitraryEffect.check(self, plan: Plan, before: Tally, tally: Tally) {
   expect tally.canceled == before.canceled
   for earlier in before.failures {
-    [failure] = tally.failures.filter(failure => failure.found.setup == earlier.found.setup)
+    [failure] = tally.failures.filter(failure => failure.found().setup == earlier.found().setup)
       else panic("a failure was lost or listed twice")
-    expect failure.found.problem.symptom == earlier.found.problem.symptom
-    if earlier.is_intermittent {
+    expect failure.found().problem.symptom == earlier.found().problem.symptom
+    if earlier is :intermittent(_) {
       expect failure == earlier
     } else {
-      expect failure.simplest.setup == @due_simplest(earlier.simplest.setup)
+      expect failure.simplest().setup == @due_simplest(earlier.simplest().setup)
     }
   }
 
-  for failure in tally.failures.filter(failure => not failure.is_intermittent) {
-    Finding { setup, problem } = failure.simplest
+  for failure in tally.failures {
+    :steady(steady) = failure else continue
+    Finding { setup, problem } = steady.simplest
     expect @steady_fate(setup)?.symptom == problem.symptom
     rest = @due_rest(setup)
-    expect failure.same_start == if rest == setup { none } else { some(rest) }
+    expect steady.same_start == if rest == setup { none } else { some(rest) }
   }
 
   var rechecked = Set<Text>()
@@ -577,11 +580,15 @@ fn ArbitraryEffect.check(self, plan: Plan, before: Tally, tally: Tally) {
     [session.PresetResult { preset: plan.presets[0], verdict: :judged(tally) }],
     8,
   ).bugs {
-    setup = bug.group.simplest.setup
-    is_due = (bug.group.causes else []).has(:chunks) and setup.chunks.size == 1 and setup.cuts == []
-    expect bug.edge == if is_due { some(@due_edge(bug.group.simplest)) } else { none }
+    leader = bug.group.leader
+    setup = leader.simplest().setup
+    is_due = leader is :steady(steady)
+      and steady.causes(8).has(:chunks)
+      and setup.chunks.size == 1
+      and setup.cuts == []
+    expect bug.edge == if is_due { some(@due_edge(leader.simplest())) } else { none }
     reference = job_for(Setup { chunks: [8], changes: setup.changes })
-    if bug.group.causes is not none and @fates(reference)[0] is :sound {
+    if leader is :steady(_) and @fates(reference)[0] is :sound {
       rechecked.add(json.encode(reference))
       expect times_rendered(reference) == 3
     }
@@ -592,12 +599,13 @@ fn ArbitraryEffect.check(self, plan: Plan, before: Tally, tally: Tally) {
     expect times_rendered(job) < 3 or rechecked.has(json.encode(job))
     seen = @fates(job)[..times_rendered(job)]
     bad = seen.first_where(fate => fate is not :sound | :declined) else continue
-    alike = tally.failures.filter(failure => failure.found.problem.symptom == bad.symptom)
+    alike = tally.failures.filter(failure => failure.found().problem.symptom == bad.symptom)
     if seen.all(fate => fate == bad) {
-      expect alike.any(failure => not failure.is_intermittent)
+      expect alike.any(failure => failure is :steady(_))
     } else {
-      expect alike.count(failure => failure.is_intermittent and job_for(failure.found.setup) == job)
-        == 1
+      expect alike.count(
+        failure => failure is :intermittent(_) and job_for(failure.found().setup) == job
+      ) == 1
     }
   }
 

@@ -1,6 +1,7 @@
 // Turns a run's results into what the developer reads.
 import printf
 import ./compare { Mismatch }
+import ./failures { Failure }
 import ./groups { Group }
 import ./pinpoint { Edge }
 import ./plans { Preset }
@@ -43,7 +44,7 @@ pub fn Report.new(take results: List<PresetResult>, plain_chunk: ChunkSize) -> R
   for checked in results {
     :judged(tally) = checked.verdict else continue
     for group in groups.gather(tally.failures, plain_chunk) {
-      edge = tally.edges.get(group.simplest.setup.key())
+      edge = tally.edges.get(group.leader.simplest().setup.key())
       bugs.push(Bug { preset: checked.preset, group, edge })
     }
   }
@@ -52,7 +53,7 @@ pub fn Report.new(take results: List<PresetResult>, plain_chunk: ChunkSize) -> R
   Report { bugs, results, plain_chunk }
 }
 
-fn Bug.symptom(self) -> Symptom { @group.simplest.problem.symptom }
+fn Bug.symptom(self) -> Symptom { @group.leader.simplest().problem.symptom }
 
 pub fn Report.is_clean(self) -> Bool {
   @results.all(
@@ -70,7 +71,7 @@ pub fn Report.text(self, commands: [Text]) -> Text {
   var lines = List<Text>()
   for index, bug in @bugs {
     if index == 0 or @bugs[index - 1].symptom() != bug.symptom() { lines.push(bug.symptom().title) }
-    lines.append(bug.lines(index + 1, commands[index]))
+    lines.append(bug.lines(index + 1, commands[index], @plain_chunk))
     lines.push("")
   }
 
@@ -81,22 +82,20 @@ pub fn Report.text(self, commands: [Text]) -> Text {
   lines.map(line => printf.replace_control_chars(line) + "\n").join("")
 }
 
-fn Bug.lines(self, number: Int, command: Str) -> List<Text> {
-  Group { causes, simplest, stopped_early, same_start, members } = @group
-  cause: Text = match causes {
-    none => "intermittent"
-    some([]) => "even in plain playback"
-    some(conditions) => "caused by {conditions.map(condition => condition.title).join(" + ")}"
-  }
-
+fn Bug.lines(self, number: Int, command: Str, plain_chunk: ChunkSize) -> List<Text> {
+  Group { leader, members } = @group
+  simplest = leader.simplest()
   var lines: List<Text> = [
-    "  #{number} {@preset.name}, {cause}",
+    "  #{number} {@preset.name}, {describe_cause(leader, plain_chunk)}",
     "    simplest: {simplest.setup.describe()}",
     "      {describe_problem(simplest.problem)}",
     "      repeat: {command}",
   ]
-  if stopped_early { lines.push("      narrowing stopped early") }
-  if same_start is some(left) { lines.push("    same start: {left.describe()}") }
+  if leader is :steady(steady) {
+    if steady.stopped_early { lines.push("      narrowing stopped early") }
+    if steady.same_start is some(left) { lines.push("    same start: {left.describe()}") }
+  }
+
   if @edge is some(edge) { lines.push("    edge: {describe_edge(edge)}") }
   for member in members {
     if member.setup == simplest.setup { continue }
@@ -138,6 +137,13 @@ fn tally_lines(name: Str, tally: Tally, plain_chunk: ChunkSize) -> List<Text> {
   }
 
   lines
+}
+
+fn describe_cause(failure: Failure, plain_chunk: ChunkSize) -> Text {
+  :steady(steady) = failure else return "intermittent"
+  causes = steady.causes(plain_chunk)
+  if causes.is_empty() { return "even in plain playback" }
+  "caused by {causes.map(condition => condition.title).join(" + ")}"
 }
 
 fn describe_edge(edge: Edge) -> Text {

@@ -1,7 +1,8 @@
 import ./audio { Frames }
+import ./failures { Steady }
 import ./ledger { Disagreement }
 import ./narrow { Finding }
-import ./session { Failure, Verdict }
+import ./session { Verdict }
 import ./setups { Change, Setup }
 
 fn mismatch_at(frame: Int) -> Mismatch {
@@ -14,6 +15,9 @@ fn click(setup: Setup, frame: Int) -> Finding {
     problem: Problem { symptom: :click, mismatch: mismatch_at(frame), detail: "loud" },
   }
 }
+
+// A steady failure that narrowing couldn't make simpler.
+fn unnarrowed(found: Finding) -> Failure { :steady(Steady { found, simplest: found }) }
 
 fn result_of(name: Str, verdict: Verdict) -> PresetResult {
   PresetResult { preset: Preset { name }, verdict }
@@ -30,12 +34,12 @@ fn clicking() -> PresetResult {
   reloaded = click(Setup { chunks: [8], reloads: [30] }, 30)
   uneven = click(Setup { chunks: [5, 2] }, 7)
   failures: List<Failure> = [
-    Failure { found: uneven, simplest: uneven },
-    Failure { found: reloaded, simplest: reloaded },
-    Failure {
+    unnarrowed(uneven),
+    unnarrowed(reloaded),
+    :steady(Steady {
       found: click(Setup { chunks: [9, 3], reloads: [30] }, 12),
       simplest: click(Setup { chunks: [3] }, 3),
-    },
+    }),
   ]
   result_of("warm", :judged(Tally { matched: 2, failures }))
 }
@@ -44,11 +48,7 @@ fn crashing() -> PresetResult {
   muted = Setup { chunks: [8], changes: [Change { at: 40, control: "gain", value: 0.0 }] }
   crash = Finding { setup: muted, problem: Problem { symptom: :crash, detail: "boom\r" } }
   canceled: List<Setup> = [Setup { ..muted, chunks: [1] }, Setup { ..muted, reloads: [5] }]
-  result_of("hall", :judged(Tally {
-    matched: 3,
-    canceled,
-    failures: [Failure { found: crash, simplest: crash }],
-  }))
+  result_of("hall", :judged(Tally { matched: 3, canceled, failures: [unnarrowed(crash)] }))
 }
 
 test "failures are grouped by symptom and then by cause, each with its simplest setup" {
@@ -89,8 +89,8 @@ test "a symptom's intermittent failures are one bug, apart from its steady ones"
     click(Setup { chunks: [5, 2], reloads: [30] }, 7),
     click(Setup { chunks: [5] }, 5),
     click(Setup { chunks: [8], reloads: [30, 40] }, 30),
-  ].map(found => Failure { found, simplest: found, is_intermittent: true })
-  failures.push(Failure { found: steady, simplest: steady })
+  ].map(found => Failure.intermittent(found))
+  failures.push(unnarrowed(steady))
   expect Report([result_of("warm", :judged(Tally { matched: 1, failures }))], 8)
       .text(["one", "two"])
     == """
@@ -117,8 +117,8 @@ test "bugs are grouped by the causes that remain, and give their simplest failur
   plain = click(Setup { chunks: [5, 3, 2] }, 3)
   cleared = click(Setup { chunks: [3], reloads: [30] }, 3)
   failures: List<Failure> = [
-    Failure { found: plain, simplest: plain },
-    Failure { found: cleared, simplest: cleared, same_start: Setup { chunks: [3] } },
+    unnarrowed(plain),
+    :steady(Steady { found: cleared, simplest: cleared, same_start: Setup { chunks: [3] } }),
   ]
   tally = Tally { failures: each(failures, failures.reversed()) }
   expect Report([result_of("warm", :judged(tally))], 8).text(["one"]) == """
@@ -138,15 +138,16 @@ test "bugs are grouped by the causes that remain, and give their simplest failur
 
 test "a bug says that narrowing stopped early, ahead of what pinpointing found" {
   found = click(Setup { chunks: [3], reloads: [30, 40] }, 3)
-  failure = Failure {
+  failure = Steady {
     found,
     simplest: found,
     stopped_early: true,
     same_start: Setup { chunks: [3] },
   }
 
-  lines =
-    Report([result_of("warm", :judged(Tally { failures: [failure] }))], 8).text(["one"]).lines()
+  lines = Report([result_of("warm", :judged(Tally { failures: [:steady(failure)] }))], 8)
+    .text(["one"])
+    .lines()
   expect lines[4..7]
     == ["      repeat: one", "      narrowing stopped early", "    same start: chunks of 3"]
 }
@@ -155,8 +156,8 @@ test "it only says so if no search finished with its simplest setup" {
   (sizes, is_said): (List<ChunkSize>, Bool) = each(([3], false), ([5, 3], false), ([5, 3, 2], true))
   (stopped, finished) = (click(Setup { chunks: [5, 3] }, 3), click(Setup { chunks: sizes }, 3))
   failures: List<Failure> = [
-    Failure { found: stopped, simplest: stopped, stopped_early: true },
-    Failure { found: finished, simplest: finished },
+    :steady(Steady { found: stopped, simplest: stopped, stopped_early: true }),
+    unnarrowed(finished),
   ]
   tally = Tally { failures: each(failures, failures.reversed()) }
   expect Report([result_of("warm", :judged(tally))], 8).text(["one"]).contains("stopped early")
@@ -166,9 +167,9 @@ test "it only says so if no search finished with its simplest setup" {
 test "a bug's simplest setup has no cut, if one that's as simple has none" {
   cut = click(Setup { chunks: [8], cuts: [30], end: 120 }, 29)
   uneven = click(Setup { chunks: [3] }, 3)
-  failures = each([cut, uneven], [uneven, cut]).map(found => Failure { found, simplest: found })
+  failures = each([cut, uneven], [uneven, cut]).map(found => unnarrowed(found))
   bugs = Report([result_of("warm", :judged(Tally { failures }))], 8).bugs
-  expect bugs.map(bug => bug.group.simplest) == [uneven]
+  expect bugs.map(bug => bug.group.leader.simplest()) == [uneven]
 }
 
 test "a run is clean only if every preset was judged, and none failed" {
@@ -217,11 +218,9 @@ fn Planted.failure(self, number: Frames) -> Failure {
     reloads: if @cause is :reload | :both { [0] } else { [] },
   }
 
-  Failure {
-    found: Finding { setup: Setup { chunks: [3], reloads: [0, number] }, problem },
-    simplest: Finding { setup: simplest, problem },
-    is_intermittent: @cause is :chance,
-  }
+  found = Finding { setup: Setup { chunks: [3], reloads: [0, number] }, problem }
+  if @cause is :chance { return :intermittent(found) }
+  :steady(Steady { found, simplest: Finding { setup: simplest, problem } })
 }
 
 test "each failure is printed once, under its own symptom, preset and cause" (
@@ -238,11 +237,17 @@ test "each failure is printed once, under its own symptom, preset and cause" (
 
   findings = Report(tallies.map((name, tally) => result_of(name, :judged(tally))), 8)
   var headings = List<Text>(), title = "", printed = List<Text>()
-  for line in findings.text(findings.bugs.map(_ => "repeat")).lines() {
+  lines = findings.text(findings.bugs.map(_ => "repeat")).lines()
+  for at, line in lines {
     if not line.is_empty() and not line.starts_with(" ") { headings.push(line) }
     if line.strip_prefix("  #") is some(rest) { title = rest.cut(' ').1 else "" }
     if line.strip_prefix("    also: ") is some(member) {
       printed.push("{headings[headings.size - 1]}: {title}: {member}")
+    }
+
+    // An intermittent bug's simplest setup is one of those that were found.
+    if title.ends_with("intermittent") and line.strip_prefix("    simplest: ") is some(setup) {
+      printed.push("{headings[headings.size - 1]}: {title}: {setup} ({lines[at + 1].trim()})")
     }
   }
 

@@ -4,13 +4,14 @@ import file_changes
 import semaphore
 import tasks
 import ./backlog { Backlog }
+import ./failures { Failure, Steady }
 import ./groups
 import ./judge { Judge, Slots }
 import ./ledger { Disagreement, Known, Ledger, Outcome }
 import ./narrow { Finding }
 import ./pinpoint { Edge }
 import ./plans { Plan, Preset }
-import ./setups { ChunkSize, Condition, Setup }
+import ./setups { Setup }
 
 pub data PresetResult { preset: Preset, verdict: Verdict }
 
@@ -23,20 +24,6 @@ pub data Tally {
   canceled: List<Setup> = [],
   failures: List<Failure> = [],
   edges: Map<Text, Edge> = Map(),  // by the key of a bug's simplest setup
-}
-
-// An intermittent failure isn't narrowed, so it's its own simplest.
-pub data Failure {
-  found: Finding,
-  simplest: Finding,
-  is_intermittent: Bool = false,
-  stopped_early: Bool = false,
-  same_start: Setup? = none,  // what was left, if pinpointing cleared one of simplest's conditions
-} where found.problem.symptom == simplest.problem.symptom
-
-pub fn Failure.causes(self, plain_chunk: ChunkSize) -> List<Condition>? {
-  if @is_intermittent { return none }
-  (@same_start else @simplest.setup).conditions(plain_chunk)
 }
 
 // Returns the results in the plan's order, with at most `jobs` renders running at once.
@@ -121,7 +108,7 @@ fn check_plan(referee: Judge) -> Tally {
   while backlog.next() is some(setup) {
     failure = narrow_finding(referee, setup)
     backlog.note_reported(failure.simplest)
-    tally.failures.push(failure)
+    tally.failures.push(:steady(failure))
   }
 
   tally
@@ -133,7 +120,10 @@ fn pinpoint_failures(referee: Judge, edit tally: Tally) {
 
   // It's read once, while nothing is rendering, so that no job depends on which finished first.
   end = Known.longest_render()
-  tally.failures = tasks.map(tally.failures, failure => pinpoint.refine(referee, failure, end))
+  tally.failures = tasks.map(tally.failures, failure => match failure {
+    :steady(steady) => Failure.steady(pinpoint.refine(referee, steady, end))
+    :intermittent(_) => failure
+  })
 
   // The search for an edge may meet a new bug, which has an edge of its own.
   loop {
@@ -141,7 +131,11 @@ fn pinpoint_failures(referee: Judge, edit tally: Tally) {
 
     follow_up(referee, edit tally, end)
     bugs = groups.gather(tally.failures, referee.plan.plain_chunk)
-      .filter(bug => pinpoint.has_edge(bug) and not tally.edges.has(bug.simplest.setup.key()))
+      .filter_map(bug => if bug.leader is :steady(leader) { leader } else { none })
+      .filter(
+        bug => pinpoint.has_edge(bug, referee.plan.plain_chunk)
+          and not tally.edges.has(bug.simplest.setup.key())
+      )
     if bugs.is_empty() { return }
     edges = tasks.map(bugs, bug => pinpoint.find_edge(referee, bug.simplest))
     for index, bug in bugs { tally.edges[bug.simplest.setup.key()] = edges[index] }
@@ -159,12 +153,13 @@ fn follow_up(referee: Judge, edit tally: Tally, end: Size) {
     // A setup with cuts doesn't explain one with reloads, until those turn out to be cuts too.
     if backlog.explains(failure.simplest) { continue }
     backlog.note_reported(failure.simplest)
-    tally.failures.push(failure)
+    tally.failures.push(:steady(failure))
   }
 }
 
-fn narrow_finding(referee: Judge, setup: Setup) -> Failure {
-  :failed(failure) = check_setup(referee, setup) else panic("a finding is a setup that failed")
+fn narrow_finding(referee: Judge, setup: Setup) -> Steady {
+  :failed(:steady(failure)) =
+    check_setup(referee, setup) else panic("a finding is a setup that failed")
   failure
 }
 
@@ -182,10 +177,10 @@ fn count_lapses(referee: Judge, edit tally: Tally, planned: Set<Text>) {
 
     :intermittent(problem) = outcome else continue
     lapse = Finding { setup, problem }
-    tally.failures.push(Failure { found: lapse, simplest: lapse, is_intermittent: true })
+    tally.failures.push(:intermittent(lapse))
     for bug in bugs {
-      edit edge = tally.edges.get(bug.simplest.setup.key()) else continue
-      if edge.is_refuted_by(lapse, bug.simplest) { edge = :not_found }
+      edit edge = tally.edges.get(bug.leader.simplest().setup.key()) else continue
+      if edge.is_refuted_by(lapse, bug.leader.simplest()) { edge = :not_found }
     }
   }
 }
@@ -208,38 +203,33 @@ fn check_setup(referee: Judge, setup: Setup) -> Checked {
   claim if succeeds and result is :matched { was_judged(setup, :matched) }
   claim if succeeds and result is :skipped { was_judged(setup, :skipped) }
 
-  // Both setups of a failure were really judged, and had just the problems that it gives. Either
-  // both are steady, or they're one intermittent setup.
-  claim if succeeds and result is :failed(failure) {
+  // A failure's setups were really judged, and had just the problems that it gives.
+  claim if succeeds and result is :failed(:steady(failure)) {
     identical(failure.found.setup, setup)
-      and if failure.is_intermittent {
-        was_judged(setup, :intermittent(failure.found.problem))
-          and identical(failure.simplest, failure.found)
-      } else {
-        was_judged(setup, :failed(failure.found.problem))
-          and was_judged(failure.simplest.setup, :failed(failure.simplest.problem))
-      }
+      and was_judged(setup, :failed(failure.found.problem))
+      and was_judged(failure.simplest.setup, :failed(failure.simplest.problem))
+  }
+
+  claim if succeeds and result is :failed(:intermittent(found)) {
+    identical(found.setup, setup) and was_judged(setup, :intermittent(found.problem))
   }
 
   match referee.outcome(setup) {
     :matched => :matched
     :skipped => :skipped
     :canceled | :disagreed(_) => :canceled(setup)
-    :failed(problem) => :failed(isolate(referee, Finding { setup, problem }))
-    :intermittent(problem) => {
-      found = Finding { setup, problem }
-      :failed(Failure { found, simplest: found, is_intermittent: true })
-    }
+    :failed(problem) => :failed(:steady(isolate(referee, Finding { setup, problem })))
+    :intermittent(problem) => :failed(:intermittent(Finding { setup, problem }))
   }
 }
 
-fn isolate(referee: Judge, found: Finding) -> Failure {
+fn isolate(referee: Judge, found: Finding) -> Steady {
   narrowed = narrow.search(found, referee.plan.plain_chunk, setup => {
     if referee.outcome(setup) is :failed(problem) { problem } else { none }
   })
 
   Known.note_followed(narrowed.path)
-  Failure { found, simplest: narrowed.simplest, stopped_early: narrowed.stopped_early }
+  Steady { found, simplest: narrowed.simplest, stopped_early: narrowed.stopped_early }
 }
 
 // The preset was judged, and none of its setups failed, was canceled or was skipped.
@@ -257,8 +247,10 @@ spec fn keeps_failures(earlier: Tally, later: Tally) -> Bool {
     and later.skipped >= earlier.skipped
     and later.failures.size >= earlier.failures.size
     and every index, failure in earlier.failures {
-      identical(later.failures[index].found, failure.found)
-        and later.failures[index].is_intermittent == failure.is_intermittent
+      match failure {
+        :steady(was) => later.failures[index] is :steady(now) and identical(now.found, was.found)
+        :intermittent(_) => identical(later.failures[index], failure)
+      }
     }
 }
 

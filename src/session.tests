@@ -36,7 +36,7 @@ fn tally_of(preset: Str) -> Tally {
 fn Tally.causes(self) -> List<Text> {
   Set.of(
     @failures.map(
-      each_one => "{each_one.simplest.problem.symptom.name}: {each_one.simplest.setup.describe()}"
+      each_one => "{each_one.simplest().problem.symptom.name}: {each_one.simplest().setup.describe()}"
     )
   ).keys()
 }
@@ -81,8 +81,8 @@ test "narrowing doesn't go through an intermittent failure, which is reported on
     "crash: chunks of 3",
   ]
   expect tally.failures
-      .filter(failure => failure.is_intermittent)
-      .map(failure => failure.found.problem.detail)
+      .filter(failure => failure is :intermittent(_))
+      .map(failure => failure.found().problem.detail)
     == ["flaked"]
 }
 
@@ -110,7 +110,7 @@ test "so do references that disagree in the last search of all" {
   setups: List<Setup> = [Setup { chunks: [8], changes }]
   results = run(Plan { ..plan_for(["nests", "nests lurks"]), setups }, 3, "work")
   expect results[0].verdict is :judged(tally)
-    and tally.failures.map(failure => failure.simplest.setup.changes.size) == [4, 2]
+    and tally.failures.map(failure => failure.simplest().setup.changes.size) == [4, 2]
   expect results[1].verdict is :unrepeatable(found) and found.setup.changes.size == 1
 }
 
@@ -136,7 +136,7 @@ test "the results are those of one render at a time, in whatever order the rende
   expect Renders.most_at_once() <= 4
   for index, preset in plan.presets {
     :judged(tally) = results[index].verdict else panic("the preset wasn't judged")
-    expect tally.failures.all(failure => Renders.jobs().has(Job(preset, failure.simplest.setup)))
+    expect tally.failures.all(failure => Renders.jobs().has(Job(preset, failure.simplest().setup)))
   }
 
   expect results == run(plan, 1, "work")
@@ -259,12 +259,12 @@ fn ArbitraryEffect.check(self, plan: Plan, preset: Preset, verdict: Verdict) {
   expect tally.canceled == plan.setups.filter(setup => @expected(preset, setup) == "canceled")
   failing =
     plan.setups.filter(setup => @expected(preset, setup) is not "matched" | "skipped" | "canceled")
-  expect tally.failures.first_items(failing.size).map(failure => failure.found.setup) == failing
+  expect tally.failures.first_items(failing.size).map(failure => failure.found().setup) == failing
   for failure in tally.failures {
-    due = @expected(preset, failure.found.setup)
-    expect tally.failures.count(other => other.found.setup == failure.found.setup) == 1
-    expect failure.simplest == failure.found or not due.starts_with("intermittent")
-    for finding in [failure.found, failure.simplest] {
+    due = @expected(preset, failure.found().setup)
+    expect tally.failures.count(other => other.found().setup == failure.found().setup) == 1
+    expect (failure is :intermittent(_)) == due.starts_with("intermittent")
+    for finding in [failure.found(), failure.simplest()] {
       expect @expected(preset, finding.setup) == due
       expect finding.problem.symptom.name == due.trim_prefix("intermittent ")
       expect rendered.has(finding.setup)
@@ -276,7 +276,7 @@ fn ArbitraryEffect.check(self, plan: Plan, preset: Preset, verdict: Verdict) {
   for setup in rendered {
     seen = @expected(preset, setup)
     expect seen is "matched" | "skipped" or tally.failures.any(failure => {
-      given = failure.simplest.setup
+      given = failure.simplest().setup
       @expected(preset, given) == seen
         and if seen.starts_with("intermittent") {
           given == setup
@@ -360,7 +360,10 @@ test "searches that stop early report what they met, whichever is ahead of the o
   expected = with Renderer = CrowdedEffect { seed: 0 } { run(plan, 1, "work") }
   :judged(tally) = expected[0].verdict else panic("the preset wasn't judged")
   expect tally.failures.map(
-    failure => (failure.simplest.problem.symptom.name, failure.stopped_early)
+    failure => (
+      failure.simplest().problem.symptom.name,
+      failure is :steady(steady) and steady.stopped_early,
+    )
   ) == [("crash", true), ("crash", true), ("hang", true)]
   effect = CrowdedEffect { seed: each(1, 2, 3) }
   expect (with Renderer = effect { run(plan, 3, "work") }) == expected
