@@ -300,3 +300,9 @@ spec fn is_verdict_on(outcome: Outcome, problem: Problem, other: Problem?) -> Bo
     else => false
   }
 }
+
+pub spec fn was_judged(setup: Setup, outcome: Outcome) -> Bool {
+  any Judge.outcome(_, asked) returned answer {
+    identical(asked, setup) and identical(answer, outcome)
+  }
+}

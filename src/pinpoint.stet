@@ -2,15 +2,12 @@
 import tasks
 import ./failures { Steady }
 import ./groups { Group }
-import ./judge { Judge }
+import ./judge { Judge, was_judged }
 import ./ledger { Outcome }
 import ./narrow { Finding }
-import ./session { was_judged }
 import ./setups { ChunkSize, Condition, Setup }
 import ./symptoms { Symptom }
-
-// Two neighboring chunk sizes, of which only the first shows a bug's symptom.
-pub type Edge = between(showing: ChunkSize, other: ChunkSize) | not_found
+import ./tallies { Edge }
 
 // `end` is the length of a render, with its latency.
 pub fn refine(referee: Judge, failure: Steady, end: Size) -> Steady {
@@ -133,8 +130,8 @@ pub fn recheck_references(referee: Judge, bugs: [Group]) -> List<(Setup, Outcome
 
 // Whether the size that was said not to show a bug's symptom is that of `lapse`, which has shown
 // it.
-pub fn Edge.is_refuted_by(self, lapse: Finding, bug: Finding) -> Bool {
-  self is :between(_, other)
+pub fn is_refuted_by(edge: Edge, lapse: Finding, bug: Finding) -> Bool {
+  edge is :between(_, other)
     and Setup { ..bug.setup, chunks: [other] } == lapse.setup
     and lapse.problem.symptom == bug.problem.symptom
 }

@@ -11,9 +11,10 @@ import ./fake_effect { Activity, Renders }
 import ./plans { Plan }
 import ./renderer { Job, Renderer }
 import ./report { Report }
-import ./session { Tally, Verdict }
+import ./session { Verdict }
 import ./setups { Change }
 import ./symptoms { Problem }
+import ./tallies { Tally }
 
 with Fs, Disk, FileInfo, FileControl = FakeDisk.new(),
   Log = FakeLog.new(),

@@ -3,11 +3,11 @@ import printf
 import ./compare { Mismatch }
 import ./failures { Failure }
 import ./groups { Group }
-import ./pinpoint { Edge }
 import ./plans { Preset }
-import ./session { PresetResult, Tally }
+import ./session { PresetResult }
 import ./setups { ChunkSize }
 import ./symptoms { Problem, Symptom }
+import ./tallies { Edge, Tally }
 
 pub data Bug { preset: Preset, group: Group, edge: Edge? }
 

@@ -3,28 +3,20 @@
 import file_changes
 import semaphore
 import tasks
-import ./backlog { Backlog }
-import ./failures { Failure, Steady }
+import ./backlog
+import ./checks { check_setup }
+import ./failures { Failure }
 import ./groups
-import ./judge { Judge, Slots }
-import ./ledger { Disagreement, Known, Ledger, Outcome }
+import ./judge { Judge, Slots, was_judged }
+import ./ledger { Disagreement, Known, Ledger }
 import ./narrow { Finding }
-import ./pinpoint { Edge }
+import ./pinpoint
 import ./plans { Plan, Preset }
-import ./setups { Setup }
+import ./tallies { Tally, keeps_failures }
 
 pub data PresetResult { preset: Preset, verdict: Verdict }
 
 pub type Verdict = unrepeatable(Disagreement) | judged(Tally)
-
-// Each planned setup is counted once. The failures end with those that weren't planned.
-pub data Tally {
-  matched: Size = 0,
-  skipped: Size = 0,
-  canceled: List<Setup> = [],
-  failures: List<Failure> = [],
-  edges: Map<Text, Edge> = Map(),  // by the key of a bug's simplest setup
-}
 
 // Returns the results in the plan's order, with at most `jobs` renders running at once.
 pub fn run(plan: Plan, jobs: Size, scratch: Path, pinpoints: Bool = false) -> List<PresetResult> {
@@ -53,8 +45,6 @@ pub fn run(plan: Plan, jobs: Size, scratch: Path, pinpoints: Bool = false) -> Li
     })
   }
 }
-
-type Checked = matched | skipped | canceled(Setup) | failed(Failure)
 
 fn check_preset(referee: Judge) -> Verdict {
   claim before Judge.outcome(asked, _) { identical(asked.preset, referee.preset) }
@@ -104,13 +94,7 @@ fn check_plan(referee: Judge) -> Tally {
     tally.add(checked)
   }
 
-  var backlog = Backlog(tally.failures, referee.plan.plain_chunk)
-  while backlog.next() is some(setup) {
-    failure = narrow_finding(referee, setup)
-    backlog.note_reported(failure.simplest)
-    tally.failures.push(:steady(failure))
-  }
-
+  backlog.follow_up(referee, edit tally, failure => failure)
   tally
 }
 
@@ -129,7 +113,7 @@ fn pinpoint_failures(referee: Judge, edit tally: Tally) {
   loop {
     invariant keeps_failures(old tally, tally)
 
-    follow_up(referee, edit tally, end)
+    backlog.follow_up(referee, edit tally, failure => pinpoint.refine(referee, failure, end))
     bugs = groups.gather(tally.failures, referee.plan.plain_chunk)
       .filter_map(bug => if bug.leader is :steady(leader) { leader } else { none })
       .filter(
@@ -140,27 +124,6 @@ fn pinpoint_failures(referee: Judge, edit tally: Tally) {
     edges = tasks.map(bugs, bug => pinpoint.find_edge(referee, bug.simplest))
     for index, bug in bugs { tally.edges[bug.simplest.setup.key()] = edges[index] }
   }
-}
-
-// Narrows, pinpoints and adds each steady failure that has been met, unless it's accounted for.
-fn follow_up(referee: Judge, edit tally: Tally, end: Size) {
-  claim keeps_failures(old tally, tally)
-
-  var backlog = Backlog(tally.failures, referee.plan.plain_chunk)
-  while backlog.next() is some(setup) {
-    failure = pinpoint.refine(referee, narrow_finding(referee, setup), end)
-
-    // A setup with cuts doesn't explain one with reloads, until those turn out to be cuts too.
-    if backlog.explains(failure.simplest) { continue }
-    backlog.note_reported(failure.simplest)
-    tally.failures.push(:steady(failure))
-  }
-}
-
-fn narrow_finding(referee: Judge, setup: Setup) -> Steady {
-  :failed(:steady(failure)) =
-    check_setup(referee, setup) else panic("a finding is a setup that failed")
-  failure
 }
 
 // Rechecks the references. One that fails this late is intermittent, and one that's declined is
@@ -180,56 +143,9 @@ fn count_lapses(referee: Judge, edit tally: Tally, planned: Set<Text>) {
     tally.failures.push(:intermittent(lapse))
     for bug in bugs {
       edit edge = tally.edges.get(bug.leader.simplest().setup.key()) else continue
-      if edge.is_refuted_by(lapse, bug.leader.simplest()) { edge = :not_found }
+      if pinpoint.is_refuted_by(edge, lapse, bug.leader.simplest()) { edge = :not_found }
     }
   }
-}
-
-fn Tally.add(edit self, checked: Checked) {
-  match checked {
-    :matched => @matched += 1
-    :skipped => @skipped += 1
-    :canceled(setup) => @canceled.push(setup)
-    :failed(failure) => @failures.push(failure)
-  }
-}
-
-fn check_setup(referee: Judge, setup: Setup) -> Checked {
-  // A setup that fails is never counted as anything else.
-  claim if succeeds and result is not :failed(_) {
-    every Judge.outcome(_, _) returned answer { answer is not :failed(_) | :intermittent(_) }
-  }
-
-  claim if succeeds and result is :matched { was_judged(setup, :matched) }
-  claim if succeeds and result is :skipped { was_judged(setup, :skipped) }
-
-  // A failure's setups were really judged, and had just the problems that it gives.
-  claim if succeeds and result is :failed(:steady(failure)) {
-    identical(failure.found.setup, setup)
-      and was_judged(setup, :failed(failure.found.problem))
-      and was_judged(failure.simplest.setup, :failed(failure.simplest.problem))
-  }
-
-  claim if succeeds and result is :failed(:intermittent(found)) {
-    identical(found.setup, setup) and was_judged(setup, :intermittent(found.problem))
-  }
-
-  match referee.outcome(setup) {
-    :matched => :matched
-    :skipped => :skipped
-    :canceled | :disagreed(_) => :canceled(setup)
-    :failed(problem) => :failed(:steady(isolate(referee, Finding { setup, problem })))
-    :intermittent(problem) => :failed(:intermittent(Finding { setup, problem }))
-  }
-}
-
-fn isolate(referee: Judge, found: Finding) -> Steady {
-  narrowed = narrow.search(found, referee.plan.plain_chunk, setup => {
-    if referee.outcome(setup) is :failed(problem) { problem } else { none }
-  })
-
-  Known.note_followed(narrowed.path)
-  Steady { found, simplest: narrowed.simplest, stopped_early: narrowed.stopped_early }
 }
 
 // The preset was judged, and none of its setups failed, was canceled or was skipped.
@@ -238,24 +154,4 @@ pub spec fn is_faultless(verdict: Verdict) -> Bool {
     and tally.failures.size == 0
     and tally.canceled.size == 0
     and tally.skipped == 0
-}
-
-// No failure is dropped or given another symptom, no skip is forgotten, and nothing more is
-// canceled.
-spec fn keeps_failures(earlier: Tally, later: Tally) -> Bool {
-  identical(later.canceled, earlier.canceled)
-    and later.skipped >= earlier.skipped
-    and later.failures.size >= earlier.failures.size
-    and every index, failure in earlier.failures {
-      match failure {
-        :steady(was) => later.failures[index] is :steady(now) and identical(now.found, was.found)
-        :intermittent(_) => identical(later.failures[index], failure)
-      }
-    }
-}
-
-pub spec fn was_judged(setup: Setup, outcome: Outcome) -> Bool {
-  any Judge.outcome(_, asked) returned answer {
-    identical(asked, setup) and identical(answer, outcome)
-  }
 }

@@ -10,7 +10,7 @@ import ./compare { Render }
 import ./fake_effect { Activity, FakeEffect, Renders, plan_for }
 import ./renderer { Job, Renderer }
 import ./report { Report }
-import ./setups { Change }
+import ./setups { Change, Setup }
 import ./symptoms { Problem }
 
 with Fs, Disk, FileInfo, FileControl = disk(),
