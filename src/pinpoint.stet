@@ -1,16 +1,44 @@
-// The experiments that `--pinpoint` makes on a failure, once it has been narrowed.
+// The four steps that `--pinpoint` takes for steady failures, once they've been narrowed:
+//   1. `as_cuts` asks whether a reload is to blame, or just the chunk that it cuts short.
+//   2. `same_start` clears the conditions that only change the symptom.
+//   3. `find_edge` looks for the chunk size at which each bug stops.
+//   4. `recheck_references` renders the bugs' references once more.
 import tasks
-import ./failures { Steady }
+import ./backlog
+import ./failures { Failure, Steady }
 import ./groups { Group }
 import ./judge { Judge, was_judged }
-import ./ledger { Outcome }
+import ./ledger { Known, Outcome }
 import ./narrow { Finding }
 import ./setups { ChunkSize, Condition, Setup }
 import ./symptoms { Symptom }
-import ./tallies { Edge }
+import ./tallies { Edge, Tally, keeps_failures }
 
-// `end` is the length of a render, with its latency.
-pub fn refine(referee: Judge, failure: Steady, end: Size) -> Steady {
+// Takes the first three steps, and adds the failures that they meet on the way.
+pub fn find_causes(referee: Judge, edit tally: Tally) {
+  claim if succeeds { keeps_failures(old tally, tally) }
+
+  // It's read once, while nothing is rendering, so that no job depends on which finished first.
+  end = Known.longest_render()
+  tally.failures = tasks.map(tally.failures, failure => match failure {
+    :steady(steady) => Failure.steady(refine(referee, steady, end))
+    :intermittent(_) => failure
+  })
+
+  // The search for an edge may meet a new bug, which has an edge of its own.
+  loop {
+    invariant keeps_failures(old tally, tally)
+
+    backlog.follow_up(referee, edit tally, failure => refine(referee, failure, end))
+    bugs = bugs_needing_edges(tally, referee.plan.plain_chunk)
+    if bugs.is_empty() { return }
+    edges = tasks.map(bugs, bug => find_edge(referee, bug))
+    for index, bug in bugs { tally.edges[bug.setup.key()] = edges[index] }
+  }
+}
+
+// Takes the first two steps for one failure. `end` is the length of a render, with its latency.
+fn refine(referee: Judge, failure: Steady, end: Size) -> Steady {
   claim if succeeds { identical(result.found, failure.found) }
 
   // The simplest setup only changes to one without reloads, that steadily had the problem given.
@@ -28,7 +56,8 @@ pub fn refine(referee: Judge, failure: Steady, end: Size) -> Steady {
   Steady { ..failure, simplest, same_start: same_start(referee, simplest) }
 }
 
-// Returns the same failure with cuts for reloads, if the reloads only mattered by ending a chunk.
+// Step 1. Returns the same failure with cuts for reloads, if the reloads only mattered by ending a
+// chunk.
 fn as_cuts(referee: Judge, narrowed: Finding, end: Size) -> Finding? {
   // The two renders agreed, unless the symptom leaves no sound to compare.
   claim if succeeds and result is some(cut) {
@@ -54,8 +83,8 @@ table has_sound_to_compare(symptom: Symptom) -> Bool {
   else => true
 }
 
-// Leaves out each condition that only changes the symptom, and not where the failure starts.
-// Returns none if there's no such condition.
+// Step 2. Leaves out each condition that only changes the symptom, and not where the failure
+// starts. Returns none if there's no such condition.
 fn same_start(referee: Judge, found: Finding) -> Setup? {
   claim if succeeds and result is some(left) { failed_from_start_of(left, found) }
 
@@ -73,13 +102,22 @@ fn same_start(referee: Judge, found: Finding) -> Setup? {
   left
 }
 
-pub fn has_edge(failure: Steady, plain_chunk: ChunkSize) -> Bool {
+// Returns the simplest setup of each bug that's due an edge, and has none yet.
+fn bugs_needing_edges(tally: Tally, plain_chunk: ChunkSize) -> List<Finding> {
+  groups.gather(tally.failures, plain_chunk).filter_map(bug => {
+    :steady(leader) = bug.leader else return none
+    if tally.edges.has(leader.simplest.setup.key()) { return none }
+    if is_due_edge(leader, plain_chunk) { leader.simplest } else { none }
+  })
+}
+
+fn is_due_edge(failure: Steady, plain_chunk: ChunkSize) -> Bool {
   setup = failure.simplest.setup
   failure.causes(plain_chunk).has(:chunks) and setup.chunks.size == 1 and setup.cuts.is_empty()
 }
 
-// Searches between a bug's one chunk size and the reference's.
-pub fn find_edge(referee: Judge, bug: Finding) -> Edge {
+// Step 3. Searches between a bug's one chunk size and the reference's.
+fn find_edge(referee: Judge, bug: Finding) -> Edge {
   require bug.setup.chunks.size == 1 and bug.setup.chunks[0] != referee.plan.plain_chunk
 
   // The sizes are neighbors. With the rest of the bug's setup, the first is the bug's own or
@@ -111,9 +149,24 @@ fn shows_symptom(referee: Judge, bug: Finding, size: ChunkSize) -> Bool? {
   }
 }
 
+// Step 4. A reference that fails this late is intermittent, and one that's declined is skipped, but
+// what was judged against it stands. `planned` has the keys of the plan's setups.
+pub fn recheck_references(referee: Judge, edit tally: Tally, planned: Set<Text>) {
+  claim keeps_failures(old tally, tally)
+
+  bugs = groups.gather(tally.failures, referee.plan.plain_chunk)
+  for (setup, outcome) in render_references_again(referee, bugs) {
+    if planned.has(setup.key()) { tally.recount_matched(outcome) }
+    :intermittent(problem) = outcome else continue
+    lapse = Finding { setup, problem }
+    tally.failures.push(:intermittent(lapse))
+    withdraw_edges(edit tally.edges, bugs, lapse)
+  }
+}
+
 // Renders once more each accepted reference that a steady bug was judged against, and returns each
 // with its new outcome. One that sounds different is recorded as a disagreement.
-pub fn recheck_references(referee: Judge, bugs: [Group]) -> List<(Setup, Outcome)> {
+fn render_references_again(referee: Judge, bugs: [Group]) -> List<(Setup, Outcome)> {
   claim if every bug in bugs { bug.leader is :intermittent(_) } {
     Judge.outcome never called and Judge.recheck never called
   }
@@ -128,12 +181,18 @@ pub fn recheck_references(referee: Judge, bugs: [Group]) -> List<(Setup, Outcome
   tasks.map(accepted.values(), setup => (setup, referee.recheck(setup)))
 }
 
-// Whether the size that was said not to show a bug's symptom is that of `lapse`, which has shown
-// it.
-pub fn is_refuted_by(edge: Edge, lapse: Finding, bug: Finding) -> Bool {
-  edge is :between(_, other)
-    and Setup { ..bug.setup, chunks: [other] } == lapse.setup
-    and lapse.problem.symptom == bug.problem.symptom
+// Withdraws each edge whose second size was said not to show its bug's symptom, if `lapse` has now
+// shown it with that size.
+fn withdraw_edges(edit edges: Map<Text, Edge>, bugs: [Group], lapse: Finding) {
+  for bug in bugs {
+    Finding { setup, problem } = bug.leader.simplest()
+    edit edge = edges.get(setup.key()) else continue
+    if edge is :between(_, other)
+        and Setup { ..setup, chunks: [other] } == lapse.setup
+        and problem.symptom == lapse.problem.symptom {
+      edge = :not_found
+    }
+  }
 }
 
 spec fn failed_from_start_of(setup: Setup, finding: Finding) -> Bool {

@@ -5,14 +5,11 @@ import semaphore
 import tasks
 import ./backlog
 import ./checks { check_setup }
-import ./failures { Failure }
-import ./groups
 import ./judge { Judge, Slots, was_judged }
 import ./ledger { Disagreement, Known, Ledger }
-import ./narrow { Finding }
 import ./pinpoint
 import ./plans { Plan, Preset }
-import ./tallies { Tally, keeps_failures }
+import ./tallies { Tally }
 
 pub data PresetResult { preset: Preset, verdict: Verdict }
 
@@ -56,11 +53,13 @@ fn check_preset(referee: Judge) -> Verdict {
 
   // Nothing is pinpointed unless that was asked for.
   claim if not referee.pinpoints {
-    pinpoint.refine never called and pinpoint.find_edge never called and Judge.recheck never called
+    pinpoint.find_causes never called
+      and pinpoint.recheck_references never called
+      and Judge.recheck never called
   }
 
   var tally = check_plan(referee)
-  if referee.pinpoints { pinpoint_failures(referee, edit tally) }
+  if referee.pinpoints { pinpoint.find_causes(referee, edit tally) }
 
   // No search goes through an intermittent failure, so each one that was met stands for itself.
   planned = Set.of(referee.plan.setups.map(setup => setup.key()))
@@ -68,7 +67,8 @@ fn check_preset(referee: Judge) -> Verdict {
     if not planned.has(setup.key()) { tally.add(check_setup(referee, setup)) }
   }
 
-  if referee.pinpoints { count_lapses(referee, edit tally, planned) }
+  // This changes outcomes, so it follows all that asks for one.
+  if referee.pinpoints { pinpoint.recheck_references(referee, edit tally, planned) }
 
   // This has to come last, since narrowing renders references too.
   if Known.disagreement() is some(disagreement) {
@@ -96,56 +96,6 @@ fn check_plan(referee: Judge) -> Tally {
 
   backlog.follow_up(referee, edit tally, failure => failure)
   tally
-}
-
-// Pinpoints each failure, finds each bug's edge, and adds the failures that it meets on the way.
-fn pinpoint_failures(referee: Judge, edit tally: Tally) {
-  claim if succeeds { keeps_failures(old tally, tally) }
-
-  // It's read once, while nothing is rendering, so that no job depends on which finished first.
-  end = Known.longest_render()
-  tally.failures = tasks.map(tally.failures, failure => match failure {
-    :steady(steady) => Failure.steady(pinpoint.refine(referee, steady, end))
-    :intermittent(_) => failure
-  })
-
-  // The search for an edge may meet a new bug, which has an edge of its own.
-  loop {
-    invariant keeps_failures(old tally, tally)
-
-    backlog.follow_up(referee, edit tally, failure => pinpoint.refine(referee, failure, end))
-    bugs = groups.gather(tally.failures, referee.plan.plain_chunk)
-      .filter_map(bug => if bug.leader is :steady(leader) { leader } else { none })
-      .filter(
-        bug => pinpoint.has_edge(bug, referee.plan.plain_chunk)
-          and not tally.edges.has(bug.simplest.setup.key())
-      )
-    if bugs.is_empty() { return }
-    edges = tasks.map(bugs, bug => pinpoint.find_edge(referee, bug.simplest))
-    for index, bug in bugs { tally.edges[bug.simplest.setup.key()] = edges[index] }
-  }
-}
-
-// Rechecks the references. One that fails this late is intermittent, and one that's declined is
-// skipped, but what was judged against it stands.
-fn count_lapses(referee: Judge, edit tally: Tally, planned: Set<Text>) {
-  claim keeps_failures(old tally, tally)
-
-  bugs = groups.gather(tally.failures, referee.plan.plain_chunk)
-  for (setup, outcome) in pinpoint.recheck_references(referee, bugs) {
-    if planned.has(setup.key()) {
-      if outcome is :intermittent(_) | :skipped { tally.matched -= 1 }
-      if outcome is :skipped { tally.skipped += 1 }
-    }
-
-    :intermittent(problem) = outcome else continue
-    lapse = Finding { setup, problem }
-    tally.failures.push(:intermittent(lapse))
-    for bug in bugs {
-      edit edge = tally.edges.get(bug.leader.simplest().setup.key()) else continue
-      if pinpoint.is_refuted_by(edge, lapse, bug.leader.simplest()) { edge = :not_found }
-    }
-  }
 }
 
 // The preset was judged, and none of its setups failed, was canceled or was skipped.

@@ -1,6 +1,7 @@
 // What came of a preset's setups.
 import ./checks { Checked }
 import ./failures { Failure }
+import ./ledger { Outcome }
 import ./setups { ChunkSize, Setup }
 
 // Each planned setup is counted once. The failures end with those that weren't planned.
@@ -22,6 +23,12 @@ pub fn Tally.add(edit self, checked: Checked) {
     :canceled(setup) => @canceled.push(setup)
     :failed(failure) => @failures.push(failure)
   }
+}
+
+// Corrects the counts for a planned setup that had matched, and has since had `outcome`.
+pub fn Tally.recount_matched(edit self, outcome: Outcome) {
+  if outcome is :intermittent(_) | :skipped { @matched -= 1 }
+  if outcome is :skipped { @skipped += 1 }
 }
 
 // No failure is dropped or given another symptom, no skip is forgotten, and nothing more is
