@@ -33,7 +33,10 @@ pub FakeEffect is Renderer {
     slept = tasks.sleep(if hangs { 1m } else { 1s })
     Renders.end()
     if slept is not :woke { return :canceled }
-    if hangs { return :failed(Problem { symptom: :hang, detail: "stuck" }) }
+    if hangs {
+      return :ended(:failed(Problem { symptom: :hang, detail: "stuck" }))
+    }
+
     play(job, number)
   }
 }
@@ -42,21 +45,23 @@ fn play(job: Job, number: Int) -> Renderer.render {
   bugs = job.preset.words().list()
   mutes = job.changes.any(change => change.value == 0.0)
   if bugs.has("vanishes") and job.chunks.has(3) { return :cannot_run("it's gone") }
-  if bugs.has("crashes") and mutes { return :failed(Problem { symptom: :crash, detail: "boom" }) }
+  if bugs.has("crashes") and mutes {
+    return :ended(:failed(Problem { symptom: :crash, detail: "boom" }))
+  }
 
-  if bugs.has("unsaved") and not job.reloads.is_empty() { return :declined }
-  if bugs.has("unmuted") and mutes { return :declined }
-  if bugs.has("picky") and job.chunks.size == 1 and job.chunks != [8] { return :declined }
+  if bugs.has("unsaved") and not job.reloads.is_empty() { return :ended(:declined) }
+  if bugs.has("unmuted") and mutes { return :ended(:declined) }
+  if bugs.has("picky") and job.chunks.size == 1 and job.chunks != [8] { return :ended(:declined) }
 
   // No setup in `plan_for` has chunks of just 2, so only narrowing can find the simpler crash.
   if bugs.has("trips") and job.chunks == if job.reloads.is_empty() { [2] } else { [5, 3, 2] } {
-    return :failed(Problem { symptom: :crash, detail: "tripped" })
+    return :ended(:failed(Problem { symptom: :crash, detail: "tripped" }))
   }
 
   // Only narrowing tries chunks of 3 and nothing else, and only their first render crashes.
   is_bare = job.chunks == [3] and job.changes.is_empty() and job.reloads.is_empty()
   if bugs.has("flakes") and is_bare and Renders.jobs().count(other => other == job) == 1 {
-    return :failed(Problem { symptom: :crash, detail: "flaked" })
+    return :ended(:failed(Problem { symptom: :crash, detail: "flaked" }))
   }
 
   var samples = List.filled(120, F32(0.5))
@@ -78,7 +83,7 @@ fn play(job: Job, number: Int) -> Renderer.render {
   // The latency is honest, and differs between the reference and most trials.
   latency = job.chunks[0]
   delayed = List.filled(latency, F32(0.0)) + samples
-  :rendered(Render { audio: Audio { rate: 1000, channels: 1, samples: delayed }, latency })
+  :ended(:rendered(Render { audio: Audio { rate: 1000, channels: 1, samples: delayed }, latency }))
 }
 
 // Each preset has 3 references, and each of those has 5 trials.

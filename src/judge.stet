@@ -10,7 +10,7 @@ import ./audio { Channels }
 import ./compare { Render, Standard }
 import ./ledger { Known, Outcome }
 import ./plans { Plan, Preset }
-import ./renderer { Job, Renderer }
+import ./renderer { Attempt, Job, Renderer }
 import ./setups { Setup }
 import ./symptoms { Problem }
 
@@ -23,7 +23,9 @@ pub data CannotRun { message: Text }
 pub data Judge {
   plan: read Plan,
   preset: read Preset,
-  shelf: Path,  // References are kept on disk, since narrowing may need a great many.
+  // The folder for sound that's compared later: that of each accepted reference, and of the trials
+  // that pinpointing may need. It's on disk, since there may be a great many.
+  shelf: Path,
   pinpoints: Bool = false,
 }
 
@@ -87,11 +89,13 @@ fn Judge.render_reference(self, setup: Setup) -> Outcome {
   // on two whole renders that were compared to the end of the tail. Otherwise it has failed as its
   // first bad render did, or is skipped if it had none.
   claim if succeeds {
-    (Renderer.render.calls is [only] and only.result is some(:declined) and result is :skipped)
+    (Renderer.render.calls is [only]
+        and only.result is some(:ended(:declined))
+        and result is :skipped)
       or (Renderer.render.calls is [one, two]
-        and one.result is some(earlier)
+        and one.result is some(:ended(earlier))
         and earlier is not :declined
-        and two.result is some(later)
+        and two.result is some(:ended(later))
         and match (flaw(earlier, @plan.standard), flaw(later, @plan.standard)) {
           (some(problem), again) => is_verdict_on(result, problem, again)
           (none, some(problem)) => is_verdict_on(result, problem, none)
@@ -105,19 +109,19 @@ fn Judge.render_reference(self, setup: Setup) -> Outcome {
         })
   }
 
-  first = (@render_in_full(setup) catch Problem(problem) {
-    _ = @render_in_full(setup) catch Problem(again) { return failure(problem, again) }
-    return :intermittent(problem)
-  }) else return :skipped
-
-  second = (@render_in_full(setup) catch Problem(problem) { return :intermittent(problem) })
-    else return :skipped
-  if compare.first_mismatch(first, second, @plan.standard) is some(mismatch) {
-    return :disagreed(mismatch)
+  first = @render_in_full(setup)
+  if first is :declined { return :skipped }
+  second = @render_in_full(setup)
+  match (first, second) {
+    (:rendered(one), :rendered(other)) => {
+      outcome = @agreement(one, other)
+      if outcome is :matched { @shelve(setup, one) }
+      outcome
+    }
+    (:failed(problem), :failed(again)) => steady_or_intermittent(problem, again)
+    (:failed(problem), _) | (_, :failed(problem)) => :intermittent(problem)
+    (:declined, _) | (_, :declined) => :skipped
   }
-
-  @shelve(setup, first)
-  :matched
 }
 
 // Renders an accepted reference once more. Its outcome changes, so nothing may be judged after
@@ -135,11 +139,11 @@ fn Judge.render_again(self, reference: Setup) -> Outcome {
   // It's rendered once, and only still matches if that's whole, finite and like the earlier sound.
   claim if succeeds {
     Renderer.render.calls is [call]
-      and call.result is some(answer)
-      and match flaw(answer, @plan.standard) {
+      and call.result is some(:ended(attempt))
+      and match flaw(attempt, @plan.standard) {
         some(problem) => identical(result, :intermittent(problem))
-        none if answer is :declined => result is :skipped
-        none => answer is :rendered(later)
+        none if attempt is :declined => result is :skipped
+        none => attempt is :rendered(later)
           and any Judge.load(_, _, _) returned shelved {
             match compare.first_mismatch(shelved, later, @plan.standard) {
               some(mismatch) => identical(result, :disagreed(mismatch))
@@ -149,18 +153,22 @@ fn Judge.render_again(self, reference: Setup) -> Outcome {
       }
   }
 
-  again = (@render_in_full(reference) catch Problem(problem) { return :intermittent(problem) })
-    else return :skipped
-  earlier = @load(reference, again.audio.channels)
-  mismatch = compare.first_mismatch(earlier, again, @plan.standard) else return :matched
+  match @render_in_full(reference) {
+    :rendered(again) => @agreement(@load(reference, again.audio.channels), again)
+    :failed(problem) => :intermittent(problem)
+    :declined => :skipped
+  }
+}
+
+// The outcome of a reference, going by two of its renders.
+fn Judge.agreement(self, earlier: Render, later: Render) -> Outcome {
+  mismatch = compare.first_mismatch(earlier, later, @plan.standard) else return :matched
   :disagreed(mismatch)
 }
 
 fn Judge.render_trial(self, setup: Setup, against: Setup) -> Outcome {
-  claim never uses Renderer except [Judge.find_problem]
-  claim before Judge.find_problem(_, tried, used) {
-    identical(tried, setup) and identical(used, against)
-  }
+  claim before Renderer.render(job) { identical(job, Job(@preset, setup)) }
+  claim before Judge.find_problem(_, _, used) { identical(used, against) }
 
   // No setup is held to blame on the strength of one render.
   claim if succeeds and result is :failed(_) { Renderer.render.calls.size == 2 }
@@ -168,68 +176,70 @@ fn Judge.render_trial(self, setup: Setup, against: Setup) -> Outcome {
   // One that matches or is declined is rendered once. One that fails is rendered again, and is
   // never matched or skipped.
   claim if succeeds {
-    match Judge.find_problem.calls {
-      [one] => (one.result is some(:matched) and result is :matched)
-        or (one.result is some(:declined) and result is :skipped)
-      [one, two] => one.result is some(:failed(problem)) and match two.result {
-        some(:failed(again)) => is_verdict_on(result, problem, again)
-        some(:matched | :declined) => is_verdict_on(result, problem, none)
-        none => false
-      }
+    match Renderer.render.calls {
+      [only] => only.result is some(:ended(attempt))
+        and had_problem(attempt, none)
+        and if attempt is :declined { result is :skipped } else { result is :matched }
+      [one, two] => one.result is some(:ended(first))
+        and two.result is some(:ended(second))
+        and result is :failed(problem) | :intermittent(problem)
+        and had_problem(first, problem)
+        and any again: Problem? {
+          had_problem(second, again) and is_verdict_on(result, problem, again)
+        }
       else => false
     }
   }
 
-  // Pinpointing compares the sound of a setup's reloads with that of its cuts.
-  keeps_sound = @pinpoints and not (setup.reloads.is_empty() and setup.cuts.is_empty())
-  match @find_problem(setup, against, keeps_sound) {
-    :matched => :matched
-    :declined => :skipped
-    :failed(problem) => {
-      :failed(again) = @find_problem(setup, against) else return :intermittent(problem)
-      failure(problem, again)
+  problem = match @render(setup) {
+    :rendered(sound) => {
+      found = @find_problem(sound, against) else return :matched
+      if @keeps_sound_of(setup) { @shelve(setup, sound) }
+      found
     }
+    :failed(found) => found
+    :declined => return :skipped
   }
+
+  again: Problem? = match @render(setup) {
+    :rendered(sound) => @find_problem(sound, against)
+    :failed(found) => found
+    :declined => none
+  }
+
+  steady_or_intermittent(problem, again)
 }
 
-// The outcome of a setup whose two renders both failed.
-fn failure(first: Problem, second: Problem) -> Outcome {
-  if first.symptom == second.symptom { :failed(first) } else { :intermittent(first) }
+// Pinpointing compares the sound of a failing setup's reloads with that of its cuts.
+fn Judge.keeps_sound_of(self, setup: Setup) -> Bool {
+  @pinpoints and not (setup.reloads.is_empty() and setup.cuts.is_empty())
 }
 
-// What came of one render of a trial.
-type Attempt = matched | failed(Problem) | declined
+// The outcome of a setup whose first render had a problem, going by what its second had.
+fn steady_or_intermittent(first: Problem, second: Problem?) -> Outcome {
+  if first.symptom == second?.symptom { :failed(first) } else { :intermittent(first) }
+}
 
-// Renders a trial once, and says what's wrong with it. With `keeps_sound`, one that differs from
-// its reference is shelved.
-fn Judge.find_problem(self, setup: Setup, against: Setup, keeps_sound: Bool = false) -> Attempt {
-  claim before Renderer.render(job) { identical(job, Job(@preset, setup)) }
+// Says how a trial's sound differs from that of the reference `against`, if it does.
+fn Judge.find_problem(self, trial: Render, against: Setup) -> Problem? {
   claim before Judge.load(_, loaded, _) { identical(loaded, against) }
 
   // A trial matches exactly when it's within the plan's own tolerance, to the end of the tail.
   claim if succeeds {
-    Renderer.render.calls is [call] and match call.result {
-      some(:rendered(trial)) => any Judge.load(_, _, _) returned reference {
-        match compare.first_mismatch(reference, trial, @plan.standard) {
-          some(mismatch) => result is :failed(problem) and identical(problem.mismatch, mismatch)
-          none => result is :matched
-        }
+    any Judge.load(_, _, _) returned reference {
+      match compare.first_mismatch(reference, trial, @plan.standard) {
+        some(mismatch) => result is some(problem) and identical(problem.mismatch, mismatch)
+        none => result is none
       }
-      some(:failed(problem)) => identical(result, :failed(problem))
-      some(:declined) => result is :declined
-      else => false
     }
   }
 
   standard = @plan.standard
-  trial = (@render(setup) catch Problem(problem) { return :failed(problem) }) else return :declined
   reference = @load(against, trial.audio.channels)
   diagnosis = cores.compute(() => symptoms.diagnose(reference, trial, standard))
     else fail NoAnswer {}
   prove identical(diagnosis, symptoms.diagnose(reference, trial, standard))
-  problem = diagnosis else return :matched
-  if keeps_sound { @shelve(setup, trial) }
-  :failed(problem)
+  diagnosis
 }
 
 // Whether two trials whose sound was kept agree within the tolerance. Many failures narrow to one
@@ -261,21 +271,24 @@ fn Judge.load(self, setup: Setup, channels: Channels? = none) -> Render {
   fail CannotRun { message: "a {kind}'s temporary file was damaged" }
 }
 
-fn Judge.render_in_full(self, setup: Setup) -> Render? {
-  render = try @render(setup)
-  if symptoms.unfit_as_reference(render, @plan.standard) is some(problem) { fail problem }
-  render
+// Renders a reference once. A sound that nothing could be judged against counts as a failure.
+fn Judge.render_in_full(self, setup: Setup) -> Attempt {
+  attempt = @render(setup)
+  if attempt is :rendered(sound)
+      and symptoms.unfit_as_reference(sound, @plan.standard) is some(problem) {
+    return :failed(problem)
+  }
+
+  attempt
 }
 
-// Returns none if the renderer declines the job.
-fn Judge.render(self, setup: Setup) -> Render? {
+// Fails only if the whole run has to stop.
+fn Judge.render(self, setup: Setup) -> Attempt {
   match take Renderer.render(Job(@preset, setup)) {
-    :rendered(render) => {
-      Known.note_length(render.audio.frames())
-      render
+    :ended(attempt) => {
+      if attempt is :rendered(sound) { Known.note_length(sound.audio.frames()) }
+      attempt
     }
-    :failed(problem) => fail problem
-    :declined => none
     :cannot_run(message) => fail CannotRun { message }
     :timed_out | :canceled | :malformed => fail NoAnswer {}
   }
@@ -283,12 +296,23 @@ fn Judge.render(self, setup: Setup) -> Render? {
 
 fn Judge.shelved(self, setup: Setup) -> Path { "{@shelf}/{codec.hex(sha256.sha256(setup.key()))}" }
 
-// What keeps the renderer's answer from being used as a reference.
-spec fn flaw(answer: Renderer.render, standard: Standard) -> Problem? {
-  match answer {
+// What keeps a render from being used as a reference.
+spec fn flaw(attempt: Attempt, standard: Standard) -> Problem? {
+  match attempt {
     :rendered(render) => symptoms.unfit_as_reference(render, standard)
     :failed(problem) => problem
-    else => none
+    :declined => none
+  }
+}
+
+// Whether `problem` is what was wrong with a trial's render. Nothing is, if it was declined.
+spec fn had_problem(attempt: Attempt, problem: Problem?) -> Bool {
+  match attempt {
+    :rendered(sound) => any Judge.find_problem(_, examined, _) returned found {
+      identical(examined, sound) and identical(found, problem)
+    }
+    :failed(found) => identical(problem, found)
+    :declined => problem is none
   }
 }
 

@@ -77,8 +77,8 @@ fn steady_but(frame: Size, sample: F32) -> Render {
   render
 }
 
-fn outcome_of(setup: Setup, take answers: List<Renderer.render>, tolerance: F64 = 0.0) -> Outcome {
-  for answer in take answers { Renderer.render.answer_next(answer) }
+fn outcome_of(setup: Setup, take answers: List<Attempt>, tolerance: F64 = 0.0) -> Outcome {
+  for answer in take answers { Renderer.render.answer_next(:ended(answer)) }
   var plan = plan_for(["clean"])
   plan.standard.tolerance = tolerance
   Judge { plan, preset: plan.presets[0], shelf: "." }.outcome(setup)
@@ -94,7 +94,7 @@ test "a reference's renders are compared from the first sample to the last of th
 
 test "a reference fails if either render crashes or hangs, and its trials are canceled" {
   problem = Problem { symptom: each(:crash, :hang), detail: "just once" }
-  answers: List<Renderer.render> =
+  answers: List<Attempt> =
     each([:rendered(steady()), :failed(problem)], [:failed(problem), :rendered(steady())])
   expect outcome_of(plain(), answers) == :intermittent(problem)
   expect outcome_of(Setup { chunks: [7] }, []) is :canceled
@@ -126,7 +126,7 @@ test "a failure is steady only if its symptom comes back, and has its first rend
   }
 
   first = Problem { symptom: :crash, detail: "first" }
-  (second, due): (Renderer.render, Outcome) = each(
+  (second, due): (Attempt, Outcome) = each(
     (:failed(Problem { symptom: :crash, detail: "second" }), :failed(first)),
     (:failed(Problem { symptom: :hang, detail: "first" }), :intermittent(first)),
     (:rendered(steady_but(5, F32.nan())), :intermittent(first)),

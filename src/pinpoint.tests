@@ -34,21 +34,23 @@ ChunkedEffect is Renderer {
     _ = Renders.start(job)
     Renders.end()
     bugs = job.preset.words().list()
-    if bugs.has("even") and job.chunks.size > 1 { return :declined }
-    if bugs.has("picky") and job.chunks == [22] { return :declined }
-    if bugs.has("needy") and job.chunks == [12] and job.reloads.is_empty() { return :declined }
+    if bugs.has("even") and job.chunks.size > 1 { return :ended(:declined) }
+    if bugs.has("picky") and job.chunks == [22] { return :ended(:declined) }
+    if bugs.has("needy") and job.chunks == [12] and job.reloads.is_empty() {
+      return :ended(:declined)
+    }
 
     latency = if bugs.has("delays") { 30 } else { 0 }
     var samples = List.filled(latency, F32(0.0)) + List.filled(120, F32(0.5))
     for (from, to) in chunks_of(job, samples.size) {
       is_short = to - from < 7 and to < samples.size
-      if is_short and bugs.has("crashes") { return :failed(crash) }
+      if is_short and bugs.has("crashes") { return :ended(:failed(crash)) }
       if is_short and bugs.has("clicks") { samples[to - 1] = 0.25 }
       if is_short and bugs.has("overflows") { samples[to - 1] = F32.nan() }
     }
 
     if bugs.has("jams") and chunks_of(job, 120).count(((from, _)) => from % 2 == 1) >= 50 {
-      return :failed(crash)
+      return :ended(:failed(crash))
     }
 
     for at in job.reloads {
@@ -59,18 +61,21 @@ ChunkedEffect is Renderer {
     }
 
     size = job.chunks[0]
-    if bugs.has("trips") and size == 22 and times_rendered(job) == 1 { return :failed(hang) }
-    if bugs.has("bursts") and size > 20 { return :failed(crash) }
-    if bugs.has("crackles") and 15 <= size <= 20 { samples[10] = 0.6 }
-    if bugs.has("slips") and size == 8 and job.reloads == [48] and times_rendered(job) == 1 {
-      return :failed(hang)
+    if bugs.has("trips") and size == 22 and times_rendered(job) == 1 {
+      return :ended(:failed(hang))
     }
 
-    if bugs.has("chokes") and size > 8 { return :failed(crash) }
+    if bugs.has("bursts") and size > 20 { return :ended(:failed(crash)) }
+    if bugs.has("crackles") and 15 <= size <= 20 { samples[10] = 0.6 }
+    if bugs.has("slips") and size == 8 and job.reloads == [48] and times_rendered(job) == 1 {
+      return :ended(:failed(hang))
+    }
+
+    if bugs.has("chokes") and size > 8 { return :ended(:failed(crash)) }
     if bugs.has("zips") and size > 8 and not job.changes.is_empty() { samples[10] = 0.6 }
     if job.chunks == [8] and job.reloads.is_empty() and times_rendered(job) == 3 {
-      if bugs.has("tires") { return :failed(crash) }
-      if bugs.has("quits") { return :declined }
+      if bugs.has("tires") { return :ended(:failed(crash)) }
+      if bugs.has("quits") { return :ended(:declined) }
       if bugs.has("wanders") { samples[119] = 0.6 }
       if bugs.has("stops") { samples.truncate(119) }
     }
@@ -90,10 +95,10 @@ ChunkedEffect is Renderer {
     }
 
     if bugs.has("flakes") and job.chunks.size > 1 and times_rendered(job) == 2 {
-      return :failed(hang)
+      return :ended(:failed(hang))
     }
 
-    :rendered(Render { audio: Audio { rate: 1000, channels: 1, samples }, latency })
+    :ended(:rendered(Render { audio: Audio { rate: 1000, channels: 1, samples }, latency }))
   }
 }
 
@@ -396,8 +401,8 @@ table Fate    | symptom: Symptom? | start: Int? | channel: Int {
 }
 
 fn Fate.answer(self, job: Job) -> Renderer.render {
-  if self is :declined { return :declined }
-  if self is :crash { return :failed(crash) }
+  if self is :declined { return :ended(:declined) }
+  if self is :crash { return :ended(:failed(crash)) }
   var samples = List.filled(240, F32(1 + job.changes.sum(change => change.at)))
   if @start is some(frame) {
     samples[2 * frame + @channel] += match self {
@@ -407,7 +412,7 @@ fn Fate.answer(self, job: Job) -> Renderer.render {
     }
   }
 
-  :rendered(Render { audio: Audio { rate: 1000, channels: 2, samples }, latency: 0 })
+  :ended(:rendered(Render { audio: Audio { rate: 1000, channels: 2, samples }, latency: 0 }))
 }
 
 fn job_for(setup: Setup) -> Job { Job(plans.Preset { name: "a" }, setup) }

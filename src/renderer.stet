@@ -35,11 +35,12 @@ pub fn Job.new(preset: Preset, setup: Setup) -> Job {
   Job { preset: preset.name, controls: preset.controls, chunks: setup.sizes(), changes, reloads }
 }
 
-// `failed` is the effect's fault. `declined` and `cannot_run` aren't, and the last means that the
-// run can't go on.
+// What came of one render. Only `failed` is the effect's fault.
+pub type Attempt = rendered(Render) | failed(Problem) | declined
+
+// `cannot_run` means that the run can't go on.
 pub port Renderer {
-  render(job: Job) within forever
-    -> rendered(Render) | failed(Problem) | declined | cannot_run(Text)
+  render(job: Job) within forever -> ended(Attempt) | cannot_run(Text)
 }
 
 pub type SkipCode = Int where 1 <= it <= 255
@@ -59,18 +60,20 @@ pub data Program {
 pub Program is Renderer {
   fn render(self, job: Job) -> Renderer.render {
     // No output in another format reaches a comparison.
-    claim if result is :rendered(render) {
+    claim if result is :ended(:rendered(render)) {
       render.audio.rate == @rate and render.audio.channels == @channels
     }
 
     // Nothing is declined unless a skip code was named, and no other code is taken for it.
-    claim if result is :declined { @skip_code is not none and run failed Declined {} }
+    claim if result is :ended(:declined) { @skip_code is not none and run failed Declined {} }
     claim before run(_, _, _, code) { code == @skip_code }
 
     // However much the renderer wrote, no more is held than a comparison can use.
-    claim if result is :rendered(render) { render.audio.frames() <= @frames + render.latency }
+    claim if result is :ended(:rendered(render)) {
+      render.audio.frames() <= @frames + render.latency
+    }
 
-    claim if result is :rendered(render) {
+    claim if result is :ended(:rendered(render)) {
       any Program.render_in(_, _, _, asked) returned made {
         identical(asked, job) and identical(made, render)
       }
@@ -81,14 +84,14 @@ pub Program is Renderer {
     }) catch e {
       if tasks.is_canceled() { return :canceled }
       return match e {
-        Problem(problem) => :failed(problem)
-        Declined(_) => :declined
+        Problem(problem) => :ended(:failed(problem))
+        Declined(_) => :ended(:declined)
         NotStarted(cause) => :cannot_run("can't run {@name.text()}: {cause.reason}")
         io.Error(cause) => :cannot_run("{cause}")
       }
     }
 
-    :rendered(render)
+    :ended(:rendered(render))
   }
 }
 

@@ -212,11 +212,17 @@ ArbitraryEffect is Renderer {
     var samples = List.filled(120, level)
     (first, second) = @fates(job)
     fate = if is_later { second } else { first }
-    if fate is :declined { return :declined }
-    if fate is :hang { return :failed(Problem { symptom: :hang, detail: "" }) }
-    if fate is :crash { return :failed(Problem { symptom: :crash, detail: "" }) }
+    if fate is :declined { return :ended(:declined) }
+    if fate is :hang {
+      return :ended(:failed(Problem { symptom: :hang, detail: "" }))
+    }
+
+    if fate is :crash {
+      return :ended(:failed(Problem { symptom: :crash, detail: "" }))
+    }
+
     if fate is :click { samples[110] += 1.0 }
-    :rendered(Render { audio: Audio { rate: 1000, channels: 1, samples }, latency: 0 })
+    :ended(:rendered(Render { audio: Audio { rate: 1000, channels: 1, samples }, latency: 0 }))
   }
 }
 
@@ -343,13 +349,16 @@ data CrowdedEffect { seed: u8 }
 CrowdedEffect is Renderer {
   fn render(self, job: Job) -> Renderer.render {
     _ = tasks.sleep(1s * Int(sha256.sha256("{@seed} {job.chunks} {job.reloads.sum()}")[0]))
-    if job.reloads.size >= 100 { return :failed(Problem { symptom: :crash, detail: "" }) }
+    if job.reloads.size >= 100 {
+      return :ended(:failed(Problem { symptom: :crash, detail: "" }))
+    }
+
     if job.reloads.size == 99 and not job.reloads.has(1) {
-      return :failed(Problem { symptom: :hang, detail: "" })
+      return :ended(:failed(Problem { symptom: :hang, detail: "" }))
     }
 
     samples = List.filled(120, F32(0.5))
-    :rendered(Render { audio: Audio { rate: 1000, channels: 1, samples }, latency: 0 })
+    :ended(:rendered(Render { audio: Audio { rate: 1000, channels: 1, samples }, latency: 0 }))
   }
 }
 
@@ -377,10 +386,13 @@ CutEffect is Renderer {
     _ = Renders.start(job)
     Renders.end()
     short_chunks = job.reloads.size + job.chunks.count(size => size < 8)
-    if short_chunks > 1 and @is_fragile { return :failed(Problem { symptom: :crash, detail: "" }) }
+    if short_chunks > 1 and @is_fragile {
+      return :ended(:failed(Problem { symptom: :crash, detail: "" }))
+    }
+
     var samples = List.filled(120, F32(0.5))
     if short_chunks > 0 { samples[110] = 1.0 }
-    :rendered(Render { audio: Audio { rate: 1000, channels: 1, samples }, latency: 0 })
+    :ended(:rendered(Render { audio: Audio { rate: 1000, channels: 1, samples }, latency: 0 }))
   }
 }
 
