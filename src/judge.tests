@@ -1,7 +1,7 @@
 import system { FakeDisk }
 import tasks
-import ./audio { Audio }
-import ./fake_effect { Activity, FakeEffect, Renders, plan_for }
+import ./fake_effect { FakeEffect }
+import ./fake_host { Activity, Renders, constant, plan_for, render_of }
 import ./ledger { Ledger }
 
 with Fs, Disk, FileInfo, FileControl = FakeDisk.new(),
@@ -64,12 +64,7 @@ test "no trial is rendered against references that disagree" {
 }
 
 // These have the renderer's answers scripted, to reach what FakeEffect never does.
-fn steady(size: Size = 120) -> Render {
-  Render {
-    audio: Audio { rate: 1000, channels: 1, samples: List.filled(size, F32(0.5)) },
-    latency: 0,
-  }
-}
+fn steady(size: Size = 120) -> Render { render_of(constant()[..size]) }
 
 fn steady_but(frame: Size, sample: F32) -> Render {
   var render = steady()

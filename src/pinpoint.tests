@@ -1,19 +1,18 @@
 import clock { FakeRandom }
 import json
-import sha256
 import sim
 import system { FakeDisk, FakeLog }
 import unix { FakeProcess }
-import ./audio { Audio }
-import ./compare { Render }
+import ./chunked_effect { ChunkedEffect }
 import ./failures { Failure }
-import ./fake_effect { Activity, Renders }
+import ./fake_host {
+  Activity, Renders, constant, crash, is_plain, plan_for, render_of, roll, serve,
+}
 import ./plans { Plan }
-import ./renderer { Job, Renderer }
+import ./renderer { Attempt, Job, Renderer }
 import ./report { Report }
 import ./session { Verdict }
 import ./setups { Change }
-import ./symptoms { Problem }
 import ./tallies { Tally }
 
 with Fs, Disk, FileInfo, FileControl = FakeDisk.new(),
@@ -22,109 +21,9 @@ with Fs, Disk, FileInfo, FileControl = FakeDisk.new(),
   Renders = Activity.new(),
   Renderer = ChunkedEffect {}
 
-const crash = Problem { symptom: :crash, detail: "" }
-const hang = Problem { symptom: :hang, detail: "" }
-
-// A host that feeds its effect in chunks, as README.md says. Each word in a preset's name turns on
-// a bug, or makes it decline some jobs.
-data ChunkedEffect {}
-
-ChunkedEffect is Renderer {
-  fn render(self, job: Job) -> Renderer.render {
-    _ = Renders.start(job)
-    Renders.end()
-    bugs = job.preset.words().list()
-    if bugs.has("even") and job.chunks.size > 1 { return :ended(:declined) }
-    if bugs.has("picky") and job.chunks == [22] { return :ended(:declined) }
-    if bugs.has("needy") and job.chunks == [12] and job.reloads.is_empty() {
-      return :ended(:declined)
-    }
-
-    latency = if bugs.has("delays") { 30 } else { 0 }
-    var samples = List.filled(latency, F32(0.0)) + List.filled(120, F32(0.5))
-    for (from, to) in chunks_of(job, samples.size) {
-      is_short = to - from < 7 and to < samples.size
-      if is_short and bugs.has("crashes") { return :ended(:failed(crash)) }
-      if is_short and bugs.has("clicks") { samples[to - 1] = 0.25 }
-      if is_short and bugs.has("overflows") { samples[to - 1] = F32.nan() }
-    }
-
-    if bugs.has("jams") and chunks_of(job, 120).count(((from, _)) => from % 2 == 1) >= 50 {
-      return :ended(:failed(crash))
-    }
-
-    for at in job.reloads {
-      if bugs.has("pops") { samples[at] = 0.25 }
-      if bugs.has("rounds") { samples[at] += 0.000_001 }
-      if bugs.has("hums") { samples[at] += 0.0005 }
-      if bugs.has("thumps") { samples[at] += 0.05 }
-    }
-
-    size = job.chunks[0]
-    if bugs.has("trips") and size == 22 and times_rendered(job) == 1 {
-      return :ended(:failed(hang))
-    }
-
-    if bugs.has("bursts") and size > 20 { return :ended(:failed(crash)) }
-    if bugs.has("crackles") and 15 <= size <= 20 { samples[10] = 0.6 }
-    if bugs.has("slips") and size == 8 and job.reloads == [48] and times_rendered(job) == 1 {
-      return :ended(:failed(hang))
-    }
-
-    if bugs.has("chokes") and size > 8 { return :ended(:failed(crash)) }
-    if bugs.has("zips") and size > 8 and not job.changes.is_empty() { samples[10] = 0.6 }
-    if job.chunks == [8] and job.reloads.is_empty() and times_rendered(job) == 3 {
-      if bugs.has("tires") { return :ended(:failed(crash)) }
-      if bugs.has("quits") { return :ended(:declined) }
-      if bugs.has("wanders") { samples[119] = 0.6 }
-      if bugs.has("stops") { samples.truncate(119) }
-    }
-
-    if job.chunks.has(12) {
-      is_worse = not job.reloads.is_empty() or not job.changes.is_empty()
-      if bugs.has("ticks") {
-        samples[if bugs.has("early") and is_worse { 9 } else { 10 }] = 0.6
-      }
-
-      if bugs.has("fades") and not job.reloads.is_empty() {
-        for at in 20..120 { samples[at] -= F32(F64(at) / 400.0) }
-      }
-
-      if bugs.has("spikes") and not job.changes.is_empty() { samples[100] = F32.nan() }
-      if bugs.has("wavers") and not is_worse and times_rendered(job) == 2 { samples[10] = 0.5 }
-    }
-
-    if bugs.has("flakes") and job.chunks.size > 1 and times_rendered(job) == 2 {
-      return :ended(:failed(hang))
-    }
-
-    :ended(:rendered(Render { audio: Audio { rate: 1000, channels: 1, samples }, latency }))
-  }
-}
-
-fn chunks_of(job: Job, length: Size) -> List<(Int, Int)> {
-  var chunks = List<(Int, Int)>(), from = 0
-  while from < length {
-    reload = job.reloads.first_where(at => at > from) else length
-    to = min(from + job.chunks[chunks.size % job.chunks.size], reload)
-    chunks.push((from, to))
-    from = to
-  }
-
-  chunks
-}
-
-fn times_rendered(job: Job) -> Int { Renders.jobs().count(other => other == job) }
-
-fn plan_of(preset: Str, fields: Str) -> Plan {
-  presets = "\"presets\": [\{\"name\": \"{preset}\"}]"
-  text = "\{\"tail\": 20, \"reference_chunk\": 8, {presets}, {fields}}"
-  plans.parse(text, Audio { rate: 1000, channels: 1, samples: List.filled(100, F32(0.5)) })
-}
-
 // Returns the report's lines, without those that only describe a problem or repeat it.
 fn pinpointed(preset: Str, fields: Str) -> List<Text> {
-  findings = Report(session.run(plan_of(preset, fields), 3, ".", pinpoints: true), 8)
+  findings = Report(session.run(plan_for([preset], fields), 3, ".", pinpoints: true), 8)
   findings.text(findings.bugs.map(_ => ""))
     .lines()
     .filter(line => not line.is_empty())
@@ -379,7 +278,7 @@ test "a reference gets one more render if a steady bug needed it, however many d
 }
 
 test "searches that run at once give the results of one render at a time" {
-  plan = plan_of("clicks pops bursts crackles", `"chunks": [[24]], "reloads": [[43]]`)
+  plan = plan_for(["clicks pops bursts crackles"], `"chunks": [[24]], "reloads": [[43]]`)
   expected = session.run(plan, 1, ".", pinpoints: true)
   results = simulate(() => session.run(plan, 3, ".", pinpoints: true)) catch _ {
     expect Sim.has_faults()
@@ -400,10 +299,10 @@ table Fate    | symptom: Symptom? | start: Int? | channel: Int {
   nan         | :invalid_samples  | 100         | 0
 }
 
-fn Fate.answer(self, job: Job) -> Renderer.render {
-  if self is :declined { return :ended(:declined) }
-  if self is :crash { return :ended(:failed(crash)) }
-  var samples = List.filled(240, F32(1 + job.changes.sum(change => change.at)))
+fn Fate.answer(self, job: Job) -> Attempt {
+  if self is :declined { return :declined }
+  if self is :crash { return :failed(crash) }
+  var samples = constant(F32(1 + job.changes.sum(change => change.at)), channels: 2)
   if @start is some(frame) {
     samples[2 * frame + @channel] += match self {
       :nan => F32.nan()
@@ -412,7 +311,7 @@ fn Fate.answer(self, job: Job) -> Renderer.render {
     }
   }
 
-  :ended(:rendered(Render { audio: Audio { rate: 1000, channels: 2, samples }, latency: 0 }))
+  :rendered(render_of(samples, channels: 2))
 }
 
 fn job_for(setup: Setup) -> Job { Job(plans.Preset { name: "a" }, setup) }
@@ -422,12 +321,13 @@ data ScriptedEffect { script: List<(Setup, Fate)> }
 
 ScriptedEffect is Renderer {
   fn render(self, job: Job) -> Renderer.render {
-    (@script.first_where(entry => job_for(entry.0) == job)?.1 else Fate.sound).answer(job)
+    fate = @script.first_where(entry => job_for(entry.0) == job)?.1 else Fate.sound
+    serve(job, none, _ => fate.answer(job))
   }
 }
 
 fn scripted(take setups: List<Setup>, take script: List<(Setup, Fate)>) -> List<Failure> {
-  plan = Plan { ..plan_of("a", one_reload), setups }
+  plan = Plan { ..plan_for(["a"], one_reload), setups }
   results = with Renderer = ScriptedEffect { script } { session.run(plan, 3, ".", pinpoints: true) }
   :judged(tally) = results[0].verdict else panic("the preset wasn't judged")
   tally.failures
@@ -467,10 +367,8 @@ test "a reload that was only a cut doesn't hide another that really is to blame"
 // each of its renders.
 data ArbitraryEffect { seed: u32, declines: Bool }
 
-fn ArbitraryEffect.roll(self, job: Job) -> u8 { sha256.sha256("{@seed} {json.encode(job)}")[0] }
-
 fn ArbitraryEffect.fates(self, job: Job) -> [Fate; 3] {
-  match (job.chunks == [8] and job.reloads.is_empty(), @roll(job) % 16) {
+  match (is_plain(job), roll(@seed, job) % 16) {
     (true, 0) => [:sound, :sound, :click]
     (true, 1..=3) => [:sound, :sound, :crash]
     (_, 4) => [:crash; 3]
@@ -489,11 +387,7 @@ fn ArbitraryEffect.fates(self, job: Job) -> [Fate; 3] {
 
 ArbitraryEffect is Renderer {
   fn render(self, job: Job) -> Renderer.render {
-    fate = @fates(job)[times_rendered(job)]
-    _ = Renders.start(job)
-    _ = tasks.sleep(1s * Int(@roll(job) / 16))
-    Renders.end()
-    fate.answer(job)
+    serve(job, 1s * (roll(@seed, job) / 16), turn => @fates(job)[turn - 1].answer(job))
   }
 }
 
@@ -510,11 +404,11 @@ fn ArbitraryEffect.steady_fate(self, setup: Setup) -> Fate? {
   if setup != reference and @fates(job_for(reference))[0] is not :sound { return none }
   [first, second, _] = @fates(job_for(setup))
   if first is :declined {
-    expect times_rendered(job_for(setup)) == 1
+    expect Renders.count(job_for(setup)) == 1
     return none
   }
 
-  expect times_rendered(job_for(setup)) >= if first is :sound { 1 } else { 2 }
+  expect Renders.count(job_for(setup)) >= if first is :sound { 1 } else { 2 }
   if first == second { first } else { none }
 }
 
@@ -555,7 +449,7 @@ fn ArbitraryEffect.due_edge(self, bug: Finding) -> Edge {
   }
 
   other = job_for(Setup { ..bug.setup, chunks: [ends[1]] })
-  seen = @fates(other)[..times_rendered(other)].map(fate => fate.symptom)
+  seen = @fates(other)[..Renders.count(other)].map(fate => fate.symptom)
   if seen.has(bug.problem.symptom) { :not_found } else { :between(ends[0], ends[1]) }
 }
 
@@ -596,14 +490,14 @@ fn ArbitraryEffect.check(self, plan: Plan, before: Tally, tally: Tally) {
     reference = job_for(Setup { chunks: [8], changes: setup.changes })
     if leader is :steady(_) and @fates(reference)[0] is :sound {
       rechecked.add(json.encode(reference))
-      expect times_rendered(reference) == 3
+      expect Renders.count(reference) == 3
     }
   }
 
   // Whatever went wrong in any render is reported, and an intermittent job is listed just once.
   for job in Renders.jobs() {
-    expect times_rendered(job) < 3 or rechecked.has(json.encode(job))
-    seen = @fates(job)[..times_rendered(job)]
+    expect Renders.count(job) < 3 or rechecked.has(json.encode(job))
+    seen = @fates(job)[..Renders.count(job)]
     bad = seen.first_where(fate => fate is not :sound | :declined) else continue
     alike = tally.failures.filter(failure => failure.found().problem.symptom == bad.symptom)
     if seen.all(fate => fate == bad) {
@@ -617,12 +511,12 @@ fn ArbitraryEffect.check(self, plan: Plan, before: Tally, tally: Tally) {
 
   expect tally.matched == plan.setups.count(setup => {
     job = job_for(setup)
-    times_rendered(job) > 0 and @fates(job)[..times_rendered(job)].all(fate => fate is :sound)
+    Renders.count(job) > 0 and @fates(job)[..Renders.count(job)].all(fate => fate is :sound)
   })
 
   expect tally.skipped == plan.setups.count(setup => {
     job = job_for(setup)
-    seen = @fates(job)[..times_rendered(job)]
+    seen = @fates(job)[..Renders.count(job)]
     reference = job_for(Setup { chunks: [8], changes: setup.changes })
     @fates(reference)[0] is :declined
       or (seen.has(:declined) and seen.all(fate => fate is :sound | :declined))
@@ -642,11 +536,11 @@ test "whichever renders fail, what's pinpointed is what a plain model gives" (
 ) with Random = FakeRandom.new() {
   set_time_limit(120s)
   effect = ArbitraryEffect { seed, declines }
-  plan = plan_of("a", busy)
+  plan = plan_for(["a"], busy)
   plain = with Renders = Activity.new() { effect.verdict(plan, 1, false) }
   :judged(before) = plain else panic("no reference differs in its first two renders")
   verdict = effect.verdict(plan, Int(jobs) % 5 + 1, true)
   expect (verdict is :unrepeatable(_))
-    == Renders.jobs().any(job => times_rendered(job) == 3 and effect.fates(job)[2] is :click)
+    == Renders.jobs().any(job => Renders.count(job) == 3 and effect.fates(job)[2] is :click)
   if verdict is :judged(tally) { effect.check(plan, before, tally) }
 }

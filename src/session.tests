@@ -1,17 +1,17 @@
 import clock { FakeRandom }
 import io
 import json
-import sha256
 import sim
 import system { FakeDisk, FakeLog }
 import unix { FakeProcess }
-import ./audio { Audio, Frames }
-import ./compare { Render }
-import ./fake_effect { Activity, FakeEffect, Renders, plan_for }
+import ./audio { Frames }
+import ./fake_effect { FakeEffect }
+import ./fake_host {
+  Activity, Renders, constant, crash, hang, is_plain, plan_for, render_of, roll, serve,
+}
 import ./renderer { Job, Renderer }
 import ./report { Report }
 import ./setups { Change, Setup }
-import ./symptoms { Problem }
 
 with Fs, Disk, FileInfo, FileControl = disk(),
   Log = FakeLog.new(),
@@ -122,11 +122,9 @@ test "an unrepeatable preset doesn't affect the others" {
 
 test "searches that meet share their renders" {
   _ = simulate(only: [], () => tally_of("clicks forgets"))
-  jobs = Renders.jobs()
-  for job in jobs {
-    is_reference = job.chunks == [8] and job.reloads.is_empty()
+  for job in Renders.jobs() {
     has_bug = job.chunks.has(3) or not job.reloads.is_empty()
-    expect jobs.count(other => other == job) == if is_reference or has_bug { 2 } else { 1 }
+    expect Renders.count(job) == if is_plain(job) or has_bug { 2 } else { 1 }
   }
 }
 
@@ -178,10 +176,8 @@ data ArbitraryEffect { seed: u32, declines: Bool }
 
 type Fate = sound | crash | hang | click | declined
 
-fn ArbitraryEffect.roll(self, job: Job) -> u8 { sha256.sha256("{@seed} {json.encode(job)}")[0] }
-
 fn ArbitraryEffect.fates(self, job: Job) -> (Fate, Fate) {
-  match (is_plain(job.chunks, job.reloads), @roll(job) % 16) {
+  match (is_plain(job), roll(@seed, job) % 16) {
     (_, 0) => (:crash, :crash)
     (_, 1) => (:hang, :hang)
     (true, 3) => (:sound, :click)
@@ -198,31 +194,19 @@ fn ArbitraryEffect.fates(self, job: Job) -> (Fate, Fate) {
   }
 }
 
-fn is_plain(chunks: [Int], reloads: [Int]) -> Bool { chunks == [8] and reloads.is_empty() }
-
 ArbitraryEffect is Renderer {
   fn render(self, job: Job) -> Renderer.render {
-    is_later = Renders.jobs().has(job)
-    _ = Renders.start(job)
-    _ = tasks.sleep(1s * Int(@roll(job) / 16))
-    Renders.end()
-
-    // Each preset and each list of changes has its own level, so the wrong reference won't match.
-    level = F32(job.preset.size * 1000 + job.changes.sum(change => change.at))
-    var samples = List.filled(120, level)
-    (first, second) = @fates(job)
-    fate = if is_later { second } else { first }
-    if fate is :declined { return :ended(:declined) }
-    if fate is :hang {
-      return :ended(:failed(Problem { symptom: :hang, detail: "" }))
-    }
-
-    if fate is :crash {
-      return :ended(:failed(Problem { symptom: :crash, detail: "" }))
-    }
-
-    if fate is :click { samples[110] += 1.0 }
-    :ended(:rendered(Render { audio: Audio { rate: 1000, channels: 1, samples }, latency: 0 }))
+    serve(job, 1s * (roll(@seed, job) / 16), turn => {
+      // Each preset and each list of changes has its own level, so the wrong reference won't match.
+      var samples = constant(F32(job.preset.size * 1000 + job.changes.sum(change => change.at)))
+      (first, second) = @fates(job)
+      fate = if turn == 1 { first } else { second }
+      if fate is :declined { return :declined }
+      if fate is :hang { return :failed(hang) }
+      if fate is :crash { return :failed(crash) }
+      if fate is :click { samples[110] += 1.0 }
+      :rendered(render_of(samples))
+    })
   }
 }
 
@@ -247,7 +231,7 @@ fn ArbitraryEffect.check(self, plan: Plan, preset: Preset, verdict: Verdict) {
   rendered =
     jobs.map(job => Setup { chunks: job.chunks, changes: job.changes, reloads: job.reloads })
   for setup in rendered {
-    is_trial = not is_plain(setup.chunks, setup.reloads)
+    is_trial = not is_plain(Job(preset, setup))
     expect not is_trial
       or @expected(preset, Setup { chunks: [8], changes: setup.changes }) == "matched"
     is_enough = (is_trial and @expected(preset, setup) == "matched")
@@ -348,17 +332,11 @@ data CrowdedEffect { seed: u8 }
 
 CrowdedEffect is Renderer {
   fn render(self, job: Job) -> Renderer.render {
-    _ = tasks.sleep(1s * Int(sha256.sha256("{@seed} {job.chunks} {job.reloads.sum()}")[0]))
-    if job.reloads.size >= 100 {
-      return :ended(:failed(Problem { symptom: :crash, detail: "" }))
-    }
-
-    if job.reloads.size == 99 and not job.reloads.has(1) {
-      return :ended(:failed(Problem { symptom: :hang, detail: "" }))
-    }
-
-    samples = List.filled(120, F32(0.5))
-    :ended(:rendered(Render { audio: Audio { rate: 1000, channels: 1, samples }, latency: 0 }))
+    serve(job, 1s * roll(@seed, job), _ => {
+      if job.reloads.size >= 100 { return :failed(crash) }
+      if job.reloads.size == 99 and not job.reloads.has(1) { return :failed(hang) }
+      :rendered(render_of(constant()))
+    })
   }
 }
 
@@ -383,16 +361,13 @@ data CutEffect { is_fragile: Bool }
 
 CutEffect is Renderer {
   fn render(self, job: Job) -> Renderer.render {
-    _ = Renders.start(job)
-    Renders.end()
-    short_chunks = job.reloads.size + job.chunks.count(size => size < 8)
-    if short_chunks > 1 and @is_fragile {
-      return :ended(:failed(Problem { symptom: :crash, detail: "" }))
-    }
-
-    var samples = List.filled(120, F32(0.5))
-    if short_chunks > 0 { samples[110] = 1.0 }
-    :ended(:rendered(Render { audio: Audio { rate: 1000, channels: 1, samples }, latency: 0 }))
+    serve(job, none, _ => {
+      short_chunks = job.reloads.size + job.chunks.count(size => size < 8)
+      if short_chunks > 1 and @is_fragile { return :failed(crash) }
+      var samples = constant()
+      if short_chunks > 0 { samples[110] = 1.0 }
+      :rendered(render_of(samples))
+    })
   }
 }
 
@@ -418,8 +393,7 @@ test "however many failures there are, the work between renders keeps in step wi
 
   // Each failure is looked at once for narrowing, and once more for pinpointing.
   jobs = Renders.jobs()
-  failures =
-    Set.of(jobs.filter(job => not is_plain(job.chunks, job.reloads)).map(job => json.encode(job)))
+  failures = Set.of(jobs.filter(job => not is_plain(job)).map(job => json.encode(job)))
   expect Known.findings.calls.sum(call => call.result?.size else 0) <= 2 * failures.size
 
   // A render needs its reference's sound at most, and a cut's is compared once with its reload's.
