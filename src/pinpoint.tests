@@ -1,19 +1,15 @@
-import clock { FakeRandom }
 import json
 import sim
 import system { FakeDisk, FakeLog }
 import unix { FakeProcess }
 import ./chunked_effect { ChunkedEffect }
-import ./failures { Failure }
-import ./fake_host {
-  Activity, Renders, constant, crash, is_plain, plan_for, render_of, roll, serve,
-}
+import ./fake_host { Activity, Renders, plan_for }
+import ./fated_effects { Fate, ScriptedEffect }
 import ./plans { Plan }
-import ./renderer { Attempt, Job, Renderer }
+import ./renderer { Renderer }
 import ./report { Report }
-import ./session { Verdict }
+import ./session
 import ./setups { Change }
-import ./tallies { Tally }
 
 with Fs, Disk, FileInfo, FileControl = FakeDisk.new(),
   Log = FakeLog.new(),
@@ -288,44 +284,6 @@ test "searches that run at once give the results of one render at a time" {
   expect results == expected
 }
 
-table Fate    | symptom: Symptom? | start: Int? | channel: Int {
-  sound       | none              | none        | 0
-  declined    | none              | none        | 0
-  crash       | :crash            | none        | 0
-  click       | :click            | 100         | 0
-  loud_click  | :click            | 100         | 0
-  right_click | :click            | 100         | 1
-  late_click  | :click            | 110         | 0
-  nan         | :invalid_samples  | 100         | 0
-}
-
-fn Fate.answer(self, job: Job) -> Attempt {
-  if self is :declined { return :declined }
-  if self is :crash { return :failed(crash) }
-  var samples = constant(F32(1 + job.changes.sum(change => change.at)), channels: 2)
-  if @start is some(frame) {
-    samples[2 * frame + @channel] += match self {
-      :nan => F32.nan()
-      :loud_click => 2.0
-      else => 1.0
-    }
-  }
-
-  :rendered(render_of(samples, channels: 2))
-}
-
-fn job_for(setup: Setup) -> Job { Job(plans.Preset { name: "a" }, setup) }
-
-// Each listed setup always meets its fate, and any other is sound.
-data ScriptedEffect { script: List<(Setup, Fate)> }
-
-ScriptedEffect is Renderer {
-  fn render(self, job: Job) -> Renderer.render {
-    fate = @script.first_where(entry => job_for(entry.0) == job)?.1 else Fate.sound
-    serve(job, none, _ => fate.answer(job))
-  }
-}
-
 fn scripted(take setups: List<Setup>, take script: List<(Setup, Fate)>) -> List<Failure> {
   plan = Plan { ..plan_for(["a"], one_reload), setups }
   results = with Renderer = ScriptedEffect { script } { session.run(plan, 3, ".", pinpoints: true) }
@@ -361,186 +319,4 @@ test "a reload that was only a cut doesn't hide another that really is to blame"
     [(harmless, :click), (cut, :click), (both, :crash), (harmful, :late_click)],
   )
   expect failures.map(failure => failure.simplest().setup) == [cut, both, harmful]
-}
-
-// An effect whose bugs follow no pattern. The seed gives each job a time to take, and a fate for
-// each of its renders.
-data ArbitraryEffect { seed: u32, declines: Bool }
-
-fn ArbitraryEffect.fates(self, job: Job) -> [Fate; 3] {
-  match (is_plain(job), roll(@seed, job) % 16) {
-    (true, 0) => [:sound, :sound, :click]
-    (true, 1..=3) => [:sound, :sound, :crash]
-    (_, 4) => [:crash; 3]
-    (false, 0..=3) => [:click; 3]
-    (false, 5) => [:loud_click; 3]
-    (false, 6) => [:right_click; 3]
-    (false, 7) => [:late_click; 3]
-    (false, 8) => [:nan; 3]
-    (false, 9) => [:click, :sound, :sound]
-    (true, 5..=7) if @declines => [:sound, :sound, :declined]
-    (_, 10) if @declines => [:declined; 3]
-    (false, 11) if @declines => [:click, :declined, :declined]
-    else => [:sound; 3]
-  }
-}
-
-ArbitraryEffect is Renderer {
-  fn render(self, job: Job) -> Renderer.render {
-    serve(job, 1s * (roll(@seed, job) / 16), turn => @fates(job)[turn - 1].answer(job))
-  }
-}
-
-fn ArbitraryEffect.verdict(self, plan: Plan, jobs: Size, pinpoints: Bool) -> Verdict {
-  with Renderer = self { session.run(plan, jobs, ".", pinpoints)[0].verdict }
-}
-
-// The rest is a plain model of pinpointing, which works from the fates alone.
-
-// Returns none if the setup is intermittent, skipped or can't be judged. Any other must have been
-// rendered.
-fn ArbitraryEffect.steady_fate(self, setup: Setup) -> Fate? {
-  reference = Setup { chunks: [8], changes: setup.changes }
-  if setup != reference and @fates(job_for(reference))[0] is not :sound { return none }
-  [first, second, _] = @fates(job_for(setup))
-  if first is :declined {
-    expect Renders.count(job_for(setup)) == 1
-    return none
-  }
-
-  expect Renders.count(job_for(setup)) >= if first is :sound { 1 } else { 2 }
-  if first == second { first } else { none }
-}
-
-fn ArbitraryEffect.due_simplest(self, narrowed: Setup) -> Setup {
-  if narrowed.reloads.is_empty() { return narrowed }
-  cut = Setup { ..narrowed, reloads: [], cuts: narrowed.reloads, end: 120 }
-  if @steady_fate(cut) == @steady_fate(narrowed) { cut } else { narrowed }
-}
-
-fn ArbitraryEffect.due_rest(self, simplest: Setup) -> Setup {
-  fate = @steady_fate(simplest) else panic("a steady failure isn't steady")
-  var left = simplest
-  if fate.start is none { return left }
-  for step in 0..3 {
-    rest = match step {
-      0 => Setup { ..left, changes: [] }
-      1 => Setup { ..left, reloads: [] }
-      else => Setup { ..left, chunks: [8], cuts: [], end: 0 }
-    }
-
-    if @steady_fate(rest) is some(other)
-        and other.start == fate.start
-        and other.channel == fate.channel {
-      left = rest
-    }
-  }
-
-  left
-}
-
-fn ArbitraryEffect.due_edge(self, bug: Finding) -> Edge {
-  var ends = [bug.setup.chunks[0], 8], size: ChunkSize = 8
-  loop {
-    fate = @steady_fate(Setup { ..bug.setup, chunks: [size] }) else return :not_found
-    ends[if fate.symptom == bug.problem.symptom { 0 } else { 1 }] = size
-    if ends[0] == ends[1] + 1 or ends[1] == ends[0] + 1 { break }
-    size = (ends[0] + ends[1]) / 2
-  }
-
-  other = job_for(Setup { ..bug.setup, chunks: [ends[1]] })
-  seen = @fates(other)[..Renders.count(other)].map(fate => fate.symptom)
-  if seen.has(bug.problem.symptom) { :not_found } else { :between(ends[0], ends[1]) }
-}
-
-// `before` is the tally without --pinpoint, which session.tests checks against a model of its own.
-fn ArbitraryEffect.check(self, plan: Plan, before: Tally, tally: Tally) {
-  expect tally.canceled == before.canceled
-  for earlier in before.failures {
-    [failure] = tally.failures.filter(failure => failure.found().setup == earlier.found().setup)
-      else panic("a failure was lost or listed twice")
-    expect failure.found().problem.symptom == earlier.found().problem.symptom
-    if earlier is :intermittent(_) {
-      expect failure == earlier
-    } else {
-      expect failure.simplest().setup == @due_simplest(earlier.simplest().setup)
-    }
-  }
-
-  for failure in tally.failures {
-    :steady(steady) = failure else continue
-    Finding { setup, problem } = steady.simplest
-    expect @steady_fate(setup)?.symptom == problem.symptom
-    rest = @due_rest(setup)
-    expect steady.same_start == if rest == setup { none } else { some(rest) }
-  }
-
-  var rechecked = Set<Text>()
-  for bug in Report(
-    [session.PresetResult { preset: plan.presets[0], verdict: :judged(tally) }],
-    8,
-  ).bugs {
-    leader = bug.group.leader
-    setup = leader.simplest().setup
-    is_due = leader is :steady(steady)
-      and steady.causes(8).has(:chunks)
-      and setup.chunks.size == 1
-      and setup.cuts == []
-    expect bug.edge == if is_due { some(@due_edge(leader.simplest())) } else { none }
-    reference = job_for(Setup { chunks: [8], changes: setup.changes })
-    if leader is :steady(_) and @fates(reference)[0] is :sound {
-      rechecked.add(json.encode(reference))
-      expect Renders.count(reference) == 3
-    }
-  }
-
-  // Whatever went wrong in any render is reported, and an intermittent job is listed just once.
-  for job in Renders.jobs() {
-    expect Renders.count(job) < 3 or rechecked.has(json.encode(job))
-    seen = @fates(job)[..Renders.count(job)]
-    bad = seen.first_where(fate => fate is not :sound | :declined) else continue
-    alike = tally.failures.filter(failure => failure.found().problem.symptom == bad.symptom)
-    if seen.all(fate => fate == bad) {
-      expect alike.any(failure => failure is :steady(_))
-    } else {
-      expect alike.count(
-        failure => failure is :intermittent(_) and job_for(failure.found().setup) == job
-      ) == 1
-    }
-  }
-
-  expect tally.matched == plan.setups.count(setup => {
-    job = job_for(setup)
-    Renders.count(job) > 0 and @fates(job)[..Renders.count(job)].all(fate => fate is :sound)
-  })
-
-  expect tally.skipped == plan.setups.count(setup => {
-    job = job_for(setup)
-    seen = @fates(job)[..Renders.count(job)]
-    reference = job_for(Setup { chunks: [8], changes: setup.changes })
-    @fates(reference)[0] is :declined
-      or (seen.has(:declined) and seen.all(fate => fate is :sound | :declined))
-  })
-}
-
-// No cut falls where a chunk ends anyway, so no two setups have the same job.
-const busy = `"chunks": [[40], [7, 13]], "reloads": [[31, 74]], "changes": [[`
-  + `{"at": 5, "control": "a", "value": 1}, {"at": 6, "control": "b", "value": 1}]]`
-
-// A generated Random may repeat one number forever, and then no temporary folder has a name of its
-// own.
-test "whichever renders fail, what's pinpointed is what a plain model gives" (
-  seed: u32,
-  jobs: u8,
-  declines: Bool,
-) with Random = FakeRandom.new() {
-  set_time_limit(120s)
-  effect = ArbitraryEffect { seed, declines }
-  plan = plan_for(["a"], busy)
-  plain = with Renders = Activity.new() { effect.verdict(plan, 1, false) }
-  :judged(before) = plain else panic("no reference differs in its first two renders")
-  verdict = effect.verdict(plan, Int(jobs) % 5 + 1, true)
-  expect (verdict is :unrepeatable(_))
-    == Renders.jobs().any(job => Renders.count(job) == 3 and effect.fates(job)[2] is :click)
-  if verdict is :judged(tally) { effect.check(plan, before, tally) }
 }
