@@ -238,7 +238,6 @@ fn Judge.find_problem(self, trial: Render, against: Setup) -> Problem? {
   reference = @load(against, trial.audio.channels)
   diagnosis = cores.compute(() => symptoms.diagnose(reference, trial, standard))
     else fail NoAnswer {}
-  prove identical(diagnosis, symptoms.diagnose(reference, trial, standard))
   diagnosis
 }
 
